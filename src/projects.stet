@@ -1,0 +1,27 @@
+// The routes for creating projects and finding them.
+import error
+import json { Json }
+import server/http { Created, Reply, Request, Response, SignedIn }
+import server/verbs { Verbs }
+import ./state { database, Project }
+import ./terms { Categories, Name, Terms }
+
+const max_projects_per_manager = 100
+
+pub fn add_routes(edit router: http.Router<Text>) { router.write("POST /projects", create) }
+
+data NewProject is Json { name: Name, categories: Categories, terms: Terms = Terms {} }
+data ProjectView is Json { id: Text, name: Text, categories: Categories, terms: Terms }
+
+fn create(caller: SignedIn<Text>, request: Request, new: NewProject) -> Response {
+  database.write(request, caller, (state, tx) => {
+    if state.projects.count_by(it => it.manager, tx.user_id) >= max_projects_per_manager {
+      fail error.conflict("you have too many projects", code: "too_many_projects")
+    }
+
+    id = tx.new_id()
+    NewProject { name, categories, terms } = new
+    state.projects.insert(id, Project { manager: tx.user_id, name, categories, terms })
+    Created(ProjectView { id, name, categories, terms }).respond()
+  })
+}
