@@ -3,6 +3,9 @@ import json { Json }
 
 pub const max_categories = 50
 
+// A position in a project's list of categories.
+pub type Category = Int where 0 <= it < max_categories
+
 pub type Name = Text where 1 <= it.char_count() <= 100
 
 pub type Categories = List<Name>
