@@ -1,0 +1,107 @@
+// Turns an item's votes into a verdict.
+//
+// Verdicts are never stored. Each request works out those that it needs from the votes and the
+// scorecards as they are now, so when a labeler is dropped there's no old verdict to take back.
+import ./scorecard { Scorecard }
+import ./terms { Category, Terms }
+
+pub data Vote { labeler: Text, said: Category }
+
+// In hundredths of a percent.
+pub type Confidence = Int where 0 <= it <= 10_000
+
+pub data Guess { category: Category, confidence: Confidence }
+
+pub type Status = labeled | needs_votes | at_vote_limit
+
+// `votes` is how many counted, and there's a guess if any did.
+pub data Verdict { status: Status, guess: Guess?, votes: Size }
+
+// The labelers whose votes count, each with their `Scorecard.chances`.
+pub type Panel { terms: Terms, category_count: Size, chances: Map<Text, List<List<F64>>> }
+
+pub fn Panel.new(terms: Terms, category_count: Size, cards: Map<Text, Scorecard>) -> Panel {
+  claim result.terms == terms
+  claim every labeler: Text {
+    result.chances.has(labeler)
+      == (cards.get(labeler) is some(card) and not card.is_below_floor(terms))
+  }
+
+  var chances = Map<Text, List<List<F64>>>()
+  for labeler, card in cards {
+    if not card.is_below_floor(terms) { chances[labeler] = card.chances() }
+  }
+
+  Panel { terms, category_count, chances }
+}
+
+// A page that's answered late can take an item past the vote limit. Those votes are spares, which
+// move up if an earlier voter is dropped.
+fn Panel.counted(self, votes: [Vote]) -> List<Vote> {
+  var counted = votes.filter(vote => @chances.has(vote.labeler))
+  counted.truncate(@terms.vote_limit)
+  counted
+}
+
+// Bayes' rule, with all categories equally likely before the votes, and labelers who err
+// independently. A tie goes to the earlier category.
+fn Panel.weigh(self, counted: [Vote]) -> Guess {
+  // There are at most 15 factors, and none is under 1e-12, so a product never rounds to 0.
+  var likelihoods = List.filled(@category_count, 1.0)
+  for vote in counted {
+    chances = @chances.get(vote.labeler) else panic("only the panel's votes are counted")
+    for truth in 0..@category_count { likelihoods[truth] *= chances[truth][vote.said] }
+  }
+
+  var best = 0, total = 0.0
+  for category, likelihood in likelihoods {
+    total += likelihood
+    if likelihood > likelihoods[best] { best = category }
+  }
+
+  confidence = (10_000.0 * likelihoods[best] / total).round().to_int(0, 10_000)
+    else panic("a share of the total is between 0 and 1")
+  Guess { category: best, confidence }
+}
+
+pub fn Panel.judge(self, votes: [Vote]) -> Verdict {
+  claim result.votes == min(votes.count(vote => @chances.has(vote.labeler)), @terms.vote_limit)
+  claim (result.guess is none) == (result.votes == 0)
+  claim (result.status is :labeled)
+    == (result.guess is some(guess) and guess.confidence >= 100 * @terms.min_confidence)
+  claim if result.status is not :labeled {
+    (result.status is :needs_votes) == (result.votes < @terms.vote_limit)
+  }
+
+  counted = @counted(votes)
+  if counted.is_empty() {
+    return Verdict { status: :needs_votes, guess: none, votes: 0 }
+  }
+
+  guess = @weigh(counted)
+  status: Status = if guess.confidence >= 100 * @terms.min_confidence {
+    :labeled
+  } else if counted.size < @terms.vote_limit {
+    :needs_votes
+  } else {
+    :at_vote_limit
+  }
+
+  Verdict { status, guess, votes: counted.size }
+}
+
+// Every verdict is what it would be if a labeler who is off the panel had never voted.
+pub proof fn dropped_votes_are_ignored(panel: Panel, votes: [Vote], dropped: Text) {
+  require not panel.chances.has(dropped)
+
+  spec others = votes.filter(vote => vote.labeler != dropped)
+  claim if panel.judge(votes) returns verdict {
+    if panel.judge(others) returns without { verdict == without }
+  }
+
+  prove identical(
+    others.filter(vote => panel.chances.has(vote.labeler)),
+    votes.filter(vote => panel.chances.has(vote.labeler)),
+  )
+  prove identical(panel.counted(others), panel.counted(votes))
+}
