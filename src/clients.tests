@@ -20,3 +20,10 @@ pub fn new_project(manager: TestClient, terms: Str = `{}`) -> Text {
   expect created.status() == 201
   "/projects/{created.text_at("id")}"
 }
+
+// Signs someone up, and has the manager add them to the project.
+pub fn hire(manager: TestClient, project: Str, name: Str) -> TestClient {
+  labeler = sign_up(name)
+  expect manager.put("{project}/labelers/{name}", "").status() == 204
+  labeler
+}

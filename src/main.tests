@@ -2,20 +2,33 @@
 import server/access_test { Customer }
 import server/request_search
 import server/scenarios
-import ./clients { log_in, new_project, sign_up, with_server }
+import ./clients { hire, log_in, new_project, sign_up, with_server }
 
 with scenarios
 
 fn set_up_team(name: Str) -> Customer {
   (manager, spare) = (sign_up(name), log_in(name))
   terms = `{"min_confidence":60,"vote_limit":2,"accuracy_floor":50,"trial_tests":1}`
-  _ = new_project(manager, terms)
-  Customer { people: [manager], leavers: [(spare, spare.new_request("POST", "/logout", ""))] }
+  project = new_project(manager, terms)
+  labeler = hire(manager, project, "{name}_labeler")
+  leaver = hire(manager, project, "{name}_leaver")
+  Customer {
+    people: [manager, labeler],
+    refused: [(labeler, "/projects/:id/labelers/*")],
+    leavers: [
+      (spare, spare.new_request("POST", "/logout", "")),
+      (leaver, manager.new_request("DELETE", "{project}/labelers/{name}_leaver", "")),
+    ],
+  }
 }
 
 test "each route keeps teams apart" {
   set_time_limit(5m)
-  access_test.run(with_server, set_up_team)
+
+  // Names belong to the whole server, since one person may label for several teams.
+  access_test.run(with_server, set_up_team, [
+    :shared_input("PUT /projects/:id/labelers/:name", "name"),
+  ])
 }
 
 test "no sequence of requests breaks a rule" (seed: request_search.Seed) {

@@ -1,6 +1,7 @@
 // The stored data, and the rules that every change to it has to pass.
 import server/saved_state { Tx }
 import server/store
+import ./scorecard { Scorecard }
 import ./terms { Categories, Name, Terms }
 
 pub data Project { manager: Text, name: Name, categories: Categories, terms: Terms }
@@ -11,23 +12,53 @@ pub ProjectIndexes is store.Indexes<Text, Project> {
   fn add_keys(edit self, _id: Text, project: Project) { @manager.add(project.manager) }
 }
 
+// One member's part in one project. The row stays when they're removed.
+pub data Labeler { name: Text, card: Scorecard, is_active: Bool = true }
+
+pub data LabelerIndexes { active_member: store.Index<Text> }
+
+pub LabelerIndexes is store.Indexes<(Text, Text), Labeler> {
+  fn add_keys(edit self, key: (Text, Text), labeler: Labeler) {
+    if labeler.is_active { @active_member.add(key.1) }
+  }
+}
+
 pub type State {
   pub projects: store.Table<Text, Project, store.InMemory, ProjectIndexes> = store.Table(),
+
+  // By project and member.
+  pub labelers: store.Table<(Text, Text), Labeler, store.InMemory, LabelerIndexes> = store.Table(),
 }
 
 pub State is store.Tables
 
 pub const database = saved_state.Database<State>.new()
 
+fn State.is_manager(self, user_id: Str, project_id: Str) -> Bool {
+  @projects.get(project_id) is some(project) and project.manager == user_id
+}
+
 pub State is saved_state.Stored {
   keeps_members = true
 
   fn rules(before: State, after: State, edit tx: Tx) {
     // A new table won't compile until it's listed here.
-    State { projects } = after
+    State { projects, labelers } = after
 
     // Votes refer to categories by position, and a lower floor would bring dropped votes back.
     projects_are_fixed = projects.all_old_rows(before.projects, _ => false)
     tx.guard_rule("a project's manager, categories and terms never change", projects_are_fixed)
+
+    manager_picks_labelers = labelers.all_changes(before.labelers, ((id, _), was, now) => {
+      was?.is_active == now?.is_active or before.is_manager(tx.user_id, id)
+    })
+
+    tx.guard_rule("only the manager adds or removes a labeler", manager_picks_labelers)
+
+    scorecards_are_kept = labelers.all_changes(before.labelers, ((_, member), was, now) => {
+      was is none or was?.card == now?.card or (now is not none and member == tx.user_id)
+    })
+
+    tx.guard_rule("only a labeler's own answers change their scorecard", scorecards_are_kept)
   }
 }

@@ -1,11 +1,12 @@
 // These tests break each rule in `State.rules` on purpose. The routes never do, so nothing else
 // would notice if a rule were weakened or removed.
 
-// Ann manages the project "p".
+// Ann manages the project "p", and Bo labels for it.
 fn example() -> State {
   var state = State {}
   project = Project { manager: "ann", name: "Pets", categories: ["cat", "dog"], terms: Terms {} }
   state.projects.insert("p", project)
+  state.labelers.insert(("p", "bo"), Labeler { name: "bo", card: Scorecard(2) })
   state
 }
 
@@ -23,4 +24,22 @@ test "a project never changes" {
   expect not is_allowed("ann", state => {
     _ = state.projects.update("p", project => { project.terms.accuracy_floor = 0 })
   })
+}
+
+fn change_bo(edit state: State, change: fn(edit Labeler)) {
+  expect state.labelers.update(("p", "bo"), change)
+}
+
+test "only the manager adds or removes a labeler" {
+  cy = Labeler { name: "cy", card: Scorecard(2) }
+  expect is_allowed("ann", state => state.labelers.insert(("p", "cy"), cy))
+  expect not is_allowed("cy", state => state.labelers.insert(("p", "cy"), cy))
+  expect is_allowed("ann", state => change_bo(edit state, bo => { bo.is_active = false }))
+  expect not is_allowed("bo", state => change_bo(edit state, bo => { bo.is_active = false }))
+}
+
+test "only a labeler's own answers change their scorecard" {
+  expect is_allowed("bo", state => change_bo(edit state, bo => bo.card.record(0, 1)))
+  expect not is_allowed("ann", state => change_bo(edit state, bo => bo.card.record(0, 1)))
+  expect not is_allowed("ann", state => state.labelers.remove(("p", "bo")))
 }

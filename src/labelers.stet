@@ -1,0 +1,109 @@
+// The routes by which a manager chooses a project's labelers, and sees how they're doing.
+import error
+import json { Json }
+import server/http { Request, Response, SignedIn }
+import server/verbs { Verbs }
+import ./access
+import ./scorecard { Scorecard }
+import ./state { database, Labeler, Project }
+import ./terms { Name }
+
+// This includes those who were removed, since their votes and scorecards are kept.
+const max_labelers_per_project = 200
+
+pub fn add_routes(edit router: http.Router<Text>) {
+  router.read("GET /projects/:id/labelers", list)
+  router.write("PUT /projects/:id/labelers/:name", add)
+  router.write("DELETE /projects/:id/labelers/:name", remove)
+}
+
+// Someone who is added again keeps their scorecard, so that's no way back from below the floor.
+fn add(caller: SignedIn<Text>, request: Request, id: Str, name: Str) -> Response {
+  database.write(request, caller, (state, tx) => {
+    managing = access.as_manager(state, tx.user_id, id)
+    member = tx.members.by_name(name) else fail error.not_found("nobody has that name")
+    if member.id == managing.project.manager {
+      fail error.conflict("a manager knows the answers, so can't label", code: "is_manager")
+    }
+
+    key = (managing.id, member.id)
+    if not state.labelers.update(key, labeler => { labeler.is_active = true }) {
+      if state.labelers.count_under(managing.id) >= max_labelers_per_project {
+        fail error.conflict("the project has too many labelers", code: "too_many_labelers")
+      }
+
+      card = Scorecard(managing.project.categories.size)
+      state.labelers.insert(key, Labeler { name: member.name, card })
+    }
+
+    http.empty(204)
+  })
+}
+
+fn remove(caller: SignedIn<Text>, request: Request, id: Str, name: Str) -> Response {
+  database.write(request, caller, (state, tx) => {
+    managing = access.as_manager(state, tx.user_id, id)
+    member = error.found(tx.members.by_name(name))
+    was_found =
+      state.labelers.update((managing.id, member.id), labeler => { labeler.is_active = false })
+
+    if not was_found { fail error.not_found() }
+    http.empty(204)
+  })
+}
+
+type Standing = on_trial | trusted | below_floor
+data Confusion { answer: Text, said: Text, times: Int }
+
+data LabelerView {
+  name: Text,
+  active: Bool,
+  standing: Standing,
+  tests: Int,
+  mistakes: Int,
+  confusions: List<Confusion>,
+}
+
+data LabelerList is Json { labelers: List<LabelerView> }
+
+fn list(caller: SignedIn<Text>, request: Request, id: Str) -> LabelerList {
+  database.read(request, state => {
+    managing = access.as_manager(state, caller.id, id)
+    labelers = state.labelers.all().under(managing.id).values()
+    LabelerList { labelers: labelers.map(labeler => view(managing.project, labeler)) }
+  })
+}
+
+fn view(project: Project, labeler: Labeler) -> LabelerView {
+  card = labeler.card
+  standing: Standing = if card.is_below_floor(project.terms) {
+    :below_floor
+  } else if card.is_on_trial(project.terms) {
+    :on_trial
+  } else {
+    :trusted
+  }
+
+  LabelerView {
+    name: labeler.name,
+    active: labeler.is_active,
+    standing,
+    tests: card.answered,
+    mistakes: card.mistakes,
+    confusions: confusions(project.categories, card),
+  }
+}
+
+// The commonest come first.
+fn confusions(categories: [Name], card: Scorecard) -> List<Confusion> {
+  var found = List<Confusion>()
+  for truth, row in card.counts {
+    for said, times in row {
+      if said == truth or times == 0 { continue }
+      found.push(Confusion { answer: categories[truth], said: categories[said], times })
+    }
+  }
+
+  found.sort_by_int(confusion => -confusion.times)
+  found
+}
