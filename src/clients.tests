@@ -1,4 +1,5 @@
 // What the tests of the whole server share. They run it on a simulated network, disk and clock.
+import json
 import server/scenarios { TestClient, anonymous, as_user }
 import ./main
 
@@ -26,4 +27,26 @@ pub fn hire(manager: TestClient, project: Str, name: Str) -> TestClient {
   labeler = sign_up(name)
   expect manager.put("{project}/labelers/{name}", "").status() == 204
   labeler
+}
+
+const animals: List<Text> = ["cat", "dog", "fox"]
+
+data Sent { text: Text, answer: Text? }
+Sent is json.Json
+
+// Uploads texts such as "dog 4 item of ann". Each begins with its true category, and says whether
+// it's a test, so that a simulated labeler can be as right or as wrong as a scene needs.
+pub fn upload(manager: TestClient, project: Str, items: Size, tests: Size) {
+  real = List.filled_by(items, i => Sent {
+    text: "{animals[i % 3]} {i} item of {manager.name}",
+    answer: none,
+  })
+
+  known = List.filled_by(tests, i => Sent {
+    text: "{animals[i % 3]} {i} test of {manager.name}",
+    answer: animals[i % 3],
+  })
+
+  expect manager.post("{project}/items", json.object().put("items", real + known).finish()).status()
+    == 200
 }

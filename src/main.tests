@@ -2,7 +2,7 @@
 import server/access_test { Customer }
 import server/request_search
 import server/scenarios
-import ./clients { hire, log_in, new_project, sign_up, with_server }
+import ./clients { hire, log_in, new_project, sign_up, upload, with_server }
 
 with scenarios
 
@@ -10,11 +10,12 @@ fn set_up_team(name: Str) -> Customer {
   (manager, spare) = (sign_up(name), log_in(name))
   terms = `{"min_confidence":60,"vote_limit":2,"accuracy_floor":50,"trial_tests":1}`
   project = new_project(manager, terms)
+  upload(manager, project, items: 30, tests: 3)
   labeler = hire(manager, project, "{name}_labeler")
   leaver = hire(manager, project, "{name}_leaver")
   Customer {
     people: [manager, labeler],
-    refused: [(labeler, "/projects/:id/labelers/*")],
+    refused: [(labeler, "/projects/:id/labelers/*"), (labeler, "/projects/:id/items")],
     leavers: [
       (spare, spare.new_request("POST", "/logout", "")),
       (leaver, manager.new_request("DELETE", "{project}/labelers/{name}_leaver", "")),

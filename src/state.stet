@@ -1,10 +1,20 @@
 // The stored data, and the rules that every change to it has to pass.
+import error
 import server/saved_state { Tx }
 import server/store
+import ./item { Item, ItemText }
 import ./scorecard { Scorecard }
-import ./terms { Categories, Name, Terms }
+import ./terms { Categories, Category, Name, Terms }
 
 pub data Project { manager: Text, name: Name, categories: Categories, terms: Terms }
+
+// Looks up a category that a client named in `field`, and fails with 400 if there's none.
+pub fn Project.category(self, name: Str, field: Str) -> Category {
+  claim if succeeds { @categories[result] == name }
+
+  @categories.find_where(category => category == name)
+    else fail error.with_field(error.bad_request("isn't one of the project's categories"), field)
+}
 
 pub data ProjectIndexes { manager: store.Index<Text> }
 
@@ -23,16 +33,38 @@ pub LabelerIndexes is store.Indexes<(Text, Text), Labeler> {
   }
 }
 
+pub data ItemIndexes { tests: store.Index<Text> }
+
+pub ItemIndexes is store.Indexes<(Text, Int), Item> {
+  fn add_keys(edit self, key: (Text, Int), item: Item) {
+    if item.is_test() { @tests.add(key.0) }
+  }
+}
+
+pub data TextIndexes { text: store.Index<(Text, Text)> }
+
+pub TextIndexes is store.Indexes<(Text, Int), ItemText> {
+  fn add_keys(edit self, key: (Text, Int), text: ItemText) { @text.add_unique((key.0, text)) }
+}
+
 pub type State {
   pub projects: store.Table<Text, Project, store.InMemory, ProjectIndexes> = store.Table(),
 
   // By project and member.
   pub labelers: store.Table<(Text, Text), Labeler, store.InMemory, LabelerIndexes> = store.Table(),
+
+  // Both by project and number. A project's items are numbered from 0, with no gaps.
+  pub items: store.Table<(Text, Int), Item, store.InMemory, ItemIndexes> = store.Table(),
+  pub texts: store.Table<(Text, Int), ItemText, store.InMemory, TextIndexes> = store.Table(),
 }
 
 pub State is store.Tables
 
 pub const database = saved_state.Database<State>.new()
+
+pub fn State.item(self, project_id: Str, number: Int) -> Item {
+  @items.get((project_id, number)) else panic("an item is never removed")
+}
 
 fn State.is_manager(self, user_id: Str, project_id: Str) -> Bool {
   @projects.get(project_id) is some(project) and project.manager == user_id
@@ -43,7 +75,7 @@ pub State is saved_state.Stored {
 
   fn rules(before: State, after: State, edit tx: Tx) {
     // A new table won't compile until it's listed here.
-    State { projects, labelers } = after
+    State { projects, labelers, items, texts } = after
 
     // Votes refer to categories by position, and a lower floor would bring dropped votes back.
     projects_are_fixed = projects.all_old_rows(before.projects, _ => false)
@@ -60,5 +92,21 @@ pub State is saved_state.Stored {
     })
 
     tx.guard_rule("only a labeler's own answers change their scorecard", scorecards_are_kept)
+
+    manager_adds_texts = texts.all_changes(before.texts, ((id, _), was, _) => {
+      was is none and before.is_manager(tx.user_id, id)
+    })
+
+    tx.guard_rule("only the manager adds a text, and it never changes", manager_adds_texts)
+
+    manager_adds_items = items.all_changes(before.items, ((id, _), was, now) => {
+      match (was, now) {
+        (none, some(item)) => item.votes.is_empty() and before.is_manager(tx.user_id, id)
+        (some(old_item), some(item)) => item.answer == old_item.answer
+        (_, none) => false
+      }
+    })
+
+    tx.guard_rule("only the manager adds an item, and its answer never changes", manager_adds_items)
   }
 }

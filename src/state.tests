@@ -1,12 +1,14 @@
 // These tests break each rule in `State.rules` on purpose. The routes never do, so nothing else
 // would notice if a rule were weakened or removed.
 
-// Ann manages the project "p", and Bo labels for it.
+// Ann manages the project "p", which has one item, and Bo labels for it.
 fn example() -> State {
   var state = State {}
   project = Project { manager: "ann", name: "Pets", categories: ["cat", "dog"], terms: Terms {} }
   state.projects.insert("p", project)
   state.labelers.insert(("p", "bo"), Labeler { name: "bo", card: Scorecard(2) })
+  state.texts.insert(("p", 0), "purrs")
+  state.items.insert(("p", 0), Item(none))
   state
 }
 
@@ -42,4 +44,14 @@ test "only a labeler's own answers change their scorecard" {
   expect is_allowed("bo", state => change_bo(edit state, bo => bo.card.record(0, 1)))
   expect not is_allowed("ann", state => change_bo(edit state, bo => bo.card.record(0, 1)))
   expect not is_allowed("ann", state => state.labelers.remove(("p", "bo")))
+}
+
+test "only the manager adds a text or an item, and then it stays as it is" {
+  expect is_allowed("ann", state => state.texts.insert(("p", 1), "barks"))
+  expect not is_allowed("bo", state => state.texts.insert(("p", 1), "barks"))
+  expect not is_allowed("ann", state => state.texts.put(("p", 0), "barks"))
+  expect is_allowed("ann", state => state.items.insert(("p", 1), Item(1)))
+  expect not is_allowed("bo", state => state.items.insert(("p", 1), Item(1)))
+  expect not is_allowed("ann", state => state.items.put(("p", 0), Item(1)))
+  expect not is_allowed("ann", state => state.items.remove(("p", 0)))
 }

@@ -1,0 +1,47 @@
+import server/scenarios
+import ./clients { hire, new_project, sign_up, with_server }
+
+with scenarios
+
+test "a text that's sent again is the same item" {
+  with_server(() => {
+    ann = sign_up("ann")
+    items = "{new_project(ann)}/items"
+    first = `{"items":[{"text":"purrs"},{"text":"barks","answer":"dog"},{"text":"purrs"}]}`
+    expect ann.post(items, first).json_at("ids") == "[0,1,0]"
+    second = `{"items":[{"text":"digs"},{"text":"barks","answer":"dog"}]}`
+    expect ann.post(items, second).json_at("ids") == "[2,1]"
+
+    // Another project has items of its own.
+    expect ann.post("{new_project(ann)}/items", second).json_at("ids") == "[0,1]"
+  })
+}
+
+test "one bad item refuses the whole upload, and is named" {
+  with_server(() => {
+    ann = sign_up("ann")
+    items = "{new_project(ann)}/items"
+    _ = ann.post(items, `{"items":[{"text":"purrs"},{"text":"barks","answer":"dog"}]}`)
+    for (bad, status, field) in [
+      (`{"text":"purrs","answer":"cat"}`, 409, "items[1].text"),
+      (`{"text":"barks","answer":"fox"}`, 409, "items[1].text"),
+      (`{"text":"barks"}`, 409, "items[1].text"),
+      (`{"text":"moos","answer":"cow"}`, 400, "items[1].answer"),
+      (`{"text":" "}`, 400, "items[1].text"),
+    ] {
+      refused = ann.post(items, `{"items":[{"text":"hisses"},` + bad + "]}")
+      expect refused.status() == status and refused.text_at("field") == field
+    }
+
+    expect ann.post(items, `{"items":[{"text":"digs"}]}`).json_at("ids") == "[2]"
+  })
+}
+
+test "a labeler can't upload, and so can't probe for a test item" {
+  with_server(() => {
+    ann = sign_up("ann")
+    project = new_project(ann)
+    bo = hire(ann, project, "bo")
+    expect bo.post("{project}/items", `{"items":[{"text":"purrs"}]}`).status() == 404
+  })
+}
