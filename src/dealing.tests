@@ -1,0 +1,53 @@
+type TestCount = Int where 0 <= it <= 5
+
+test "a page has as much real work as fits, and nothing twice" (
+  uses: List<Use>,
+  test_count: TestCount,
+  seed: Int,
+) {
+  var rng = random.new(seed)
+  page = deal(uses.size, test_count, edit rng, number => uses[number])
+  real_on_offer = uses.count(use => use is :real)
+  tests = page.count(number => uses[number] is :test)
+
+  expect Set.of(page).size == page.size and page.all(number => uses[number] is not :neither)
+  expect tests == min(min(test_count, uses.count(use => use is :test)), real_on_offer)
+  expect page.size - tests == min(real_on_offer, 10 - tests)
+}
+
+// The tests are rare and were uploaded last, which is when they'd most easily drift to one end.
+test "a test is equally likely in each position, and so is each test" {
+  var rng = random.new(1), by_position = [0; 10], by_test = [0; 5]
+  for _ in 0..5000 {
+    page = deal(100, 1, edit rng, number => if number >= 95 { :test } else { :real })
+    for position, number in page {
+      if number < 95 { continue }
+      by_position[position] += 1
+      by_test[number - 95] += 1
+    }
+  }
+
+  // Four standard deviations either way.
+  expect by_position.all(times => 415 <= times <= 585)
+  expect by_test.all(times => 887 <= times <= 1113)
+}
+
+// Returns how many tests are on each page of someone who labels every item by themselves.
+fn tests_by_page(start: Unseen, seed: Int) -> List<Int> {
+  var rng = random.new(seed), card = Scorecard(2), unseen = start, pages = List<Int>()
+  while unseen.real_items > 0 {
+    tests = tests_wanted(Terms {}, card, unseen, edit rng)
+    for _ in 0..tests { card.record(0, 0) }
+    unseen.tests -= tests
+    unseen.real_items -= min(10 - tests, unseen.real_items)
+    pages.push(tests)
+  }
+
+  pages
+}
+
+test "tests come thickly at first, and last to the end of the work" {
+  pages = tests_by_page(Unseen { tests: 100, real_items: 5000 }, each(0..20))
+  expect pages[..2] == [5, 5] and pages[2..42].all(tests => tests == 1)
+  expect pages.last_items(100).sum() > 0 and pages.sum() >= 95
+}
