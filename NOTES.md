@@ -17,7 +17,7 @@
    items that needed those votes are offered again.
 4. An item gets a label only when its weighted votes are convincing. Every other item is exported as
    unresolved.
-5. Nobody's time is spent on an item that's already convincing, or has reached the vote limit.
+5. An item is handed out until it's convincing or has reached the vote limit, and no longer.
 6. An answer that was accepted is never lost or changed.
 7. Only a project's manager sees its results or changes its items and labelers, and only its
    labelers vote.

@@ -50,3 +50,13 @@ pub fn upload(manager: TestClient, project: Str, items: Size, tests: Size) {
   expect manager.post("{project}/items", json.object().put("items", real + known).finish()).status()
     == 200
 }
+
+pub data Given is json.Json { id: Text, texts: List<Text> }
+
+// Returns none if there's no work for this labeler just now.
+pub fn take_page(labeler: TestClient, project: Str) -> Given? {
+  reply = labeler.post("{project}/pages", "")
+  if reply.status() == 204 { return none }
+  expect reply.status() == 200
+  json.try_decode<Given>(reply.body) else panic("that isn't a page")
+}

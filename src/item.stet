@@ -19,3 +19,5 @@ pub Item is Equal
 pub fn Item.new(answer: Category?) -> Item { Item { answer } }
 
 pub fn Item.is_test(self) -> Bool { @answer is not none }
+
+pub fn Item.has_vote_by(self, labeler: Str) -> Bool { @votes.any(vote => vote.labeler == labeler) }

@@ -11,6 +11,7 @@ import server/members
 import server/saved_state
 import ./accounts
 import ./labelers
+import ./pages
 import ./projects
 import ./state { database }
 import ./uploads
@@ -20,6 +21,7 @@ fn add_routes(edit router: http.Router<Text>) {
   projects.add_routes(edit router)
   labelers.add_routes(edit router)
   uploads.add_routes(edit router)
+  pages.add_routes(edit router)
   router.health("/healthz", () => true)
 }
 

@@ -3,6 +3,7 @@ import error
 import server/saved_state { Tx }
 import server/store
 import ./item { Item, ItemText }
+import ./panel { Panel }
 import ./scorecard { Scorecard }
 import ./terms { Categories, Category, Name, Terms }
 
@@ -22,8 +23,17 @@ pub ProjectIndexes is store.Indexes<Text, Project> {
   fn add_keys(edit self, _id: Text, project: Project) { @manager.add(project.manager) }
 }
 
+// The items that a labeler has been given and hasn't answered, in the order that they're shown.
+pub data Page { id: Text, numbers: List<Int>, held_until: Moment }
+
 // One member's part in one project. The row stays when they're removed.
-pub data Labeler { name: Text, card: Scorecard, is_active: Bool = true }
+pub data Labeler {
+  name: Text,
+  card: Scorecard,
+  is_active: Bool = true,
+  page: Page? = none,
+  real_votes: Size = 0,
+}
 
 pub data LabelerIndexes { active_member: store.Index<Text> }
 
@@ -64,6 +74,17 @@ pub const database = saved_state.Database<State>.new()
 
 pub fn State.item(self, project_id: Str, number: Int) -> Item {
   @items.get((project_id, number)) else panic("an item is never removed")
+}
+
+pub fn State.text(self, project_id: Str, number: Int) -> Text {
+  @texts.get((project_id, number)) else panic("a text is never removed")
+}
+
+// Labelers who were removed are on it too, since their work still counts.
+pub fn State.panel(self, project_id: Str, project: Project) -> Panel {
+  var cards = Map<Text, Scorecard>()
+  for row in @labelers.all().under(project_id) { cards[row.key().1] = row.value().card }
+  Panel(project.terms, project.categories.size, cards)
 }
 
 fn State.is_manager(self, user_id: Str, project_id: Str) -> Bool {

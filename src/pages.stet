@@ -1,0 +1,84 @@
+// A labeler's routes. They're given texts a page at a time, and answer the whole page at once. So
+// no text needs an id, and nothing that happens next can be traced to one answer.
+import error
+import json { Json }
+import random { Rng }
+import server/http { Request, Response, SignedIn }
+import server/verbs { Verbs }
+import ./access { Labeling }
+import ./dealing { Unseen, Use }
+import ./item { Item }
+import ./panel { Panel }
+import ./state { database, Page, State }
+import ./terms { Categories }
+
+// How long a page's items are kept from other labelers, so that two aren't asked where one would
+// do.
+const hold_time = 15m
+
+pub fn add_routes(edit router: http.Router<Text>) {
+  router.write("POST /projects/:id/pages", next_page)
+}
+
+data PageView is Json { id: Text, categories: Categories, texts: List<Text> }
+
+// A labeler is given the same page until they answer it. If they could pass on one, they could
+// dodge the tests, or find them by which texts keep coming back.
+fn next_page(caller: SignedIn<Text>, request: Request, id: Str) -> Response {
+  database.write(request, caller, (state, tx) => {
+    labeling = access.as_labeler(state, tx.user_id, id)
+    if labeling.labeler.page is some(page) { return show(state, labeling, page) }
+
+    var rng = random.new(Random.below(Int.max_value()))
+    numbers = choose_items(state, labeling, tx.now, edit rng)
+    if numbers.is_empty() { return http.empty(204) }
+
+    page = Page { id: tx.new_id(), numbers, held_until: tx.now + hold_time }
+    _ = state.labelers.update(labeling.key(), labeler => { labeler.page = page })
+    show(state, labeling, page)
+  })
+}
+
+fn show(state: State, labeling: Labeling, page: Page) -> Response {
+  texts = page.numbers.map(number => state.text(labeling.id, number))
+  http.json_of(200, PageView { id: page.id, categories: labeling.project.categories, texts })
+}
+
+fn choose_items(state: State, labeling: Labeling, now: Moment, edit rng: Rng) -> List<Int> {
+  (id, terms, labeler) = (labeling.id, labeling.project.terms, labeling.labeler)
+  item_count = state.items.count_under(id)
+  test_count = state.items.count_by(it => it.tests, id)
+  if test_count < terms.trial_tests {
+    fail error.conflict("the manager hasn't finished uploading", code: "not_ready")
+  }
+
+  unseen = Unseen {
+    tests: test_count - labeler.card.answered,
+    real_items: item_count - test_count - labeler.real_votes,
+  }
+
+  panel = state.panel(id, labeling.project)
+  held = held_items(state, id, now)
+  tests_wanted = dealing.tests_wanted(terms, labeler.card, unseen, edit rng)
+  dealing.deal(item_count, tests_wanted, edit rng, number => {
+    use_for(labeling.member, state.item(id, number), held.has(number), panel)
+  })
+}
+
+fn use_for(member: Str, item: Item, is_held: Bool, panel: Panel) -> Use {
+  if item.has_vote_by(member) { return :neither }
+  if item.is_test() { return :test }
+  if not is_held and panel.judge(item.votes).status is :needs_votes { :real } else { :neither }
+}
+
+fn held_items(state: State, project_id: Str, now: Moment) -> Set<Int> {
+  var held = Set<Int>()
+  for row in state.labelers.all().under(project_id) {
+    labeler = row.value()
+    if labeler.is_active and labeler.page is some(page) and now < page.held_until {
+      held.extend(page.numbers)
+    }
+  }
+
+  held
+}
