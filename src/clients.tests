@@ -1,6 +1,6 @@
 // What the tests of the whole server share. They run it on a simulated network, disk and clock.
 import json
-import server/scenarios { TestClient, anonymous, as_user }
+import server/scenarios { Reply, TestClient, anonymous, as_user }
 import ./main
 
 pub fn with_server(scene: fn()) { scenarios.run(main.main, scene) }
@@ -59,4 +59,32 @@ pub fn take_page(labeler: TestClient, project: Str) -> Given? {
   if reply.status() == 204 { return none }
   expect reply.status() == 200
   json.try_decode<Given>(reply.body) else panic("that isn't a page")
+}
+
+pub fn truth(text: Str) -> Text { text.cut(' ').0 }
+
+pub fn mistake(text: Str) -> Text {
+  if truth(text) == "cat" { "dog" } else { "cat" }
+}
+
+pub fn answer(labeler: TestClient, project: Str, page: Given, label_for: fn(Str) -> Text) -> Reply {
+  labels = page.texts.map(text => label_for(text))
+  labeler.post("{project}/pages/{page.id}/labels", json.object().put("labels", labels).finish())
+}
+
+// Labels one page, and returns its texts. There are none if there was no work.
+pub fn work_once(labeler: TestClient, project: Str, label_for: fn(Str) -> Text) -> List<Text> {
+  page = take_page(labeler, project) else return []
+  expect answer(labeler, project, page, label_for).status() == 204
+  page.texts
+}
+
+// Labels pages until there are no more, and returns all of their texts.
+pub fn work(labeler: TestClient, project: Str, label_for: fn(Str) -> Text) -> List<Text> {
+  var seen = List<Text>()
+  loop {
+    texts = work_once(labeler, project, label_for)
+    if texts.is_empty() { return seen }
+    seen += texts
+  }
 }

@@ -21,3 +21,11 @@ pub fn Item.new(answer: Category?) -> Item { Item { answer } }
 pub fn Item.is_test(self) -> Bool { @answer is not none }
 
 pub fn Item.has_vote_by(self, labeler: Str) -> Bool { @votes.any(vote => vote.labeler == labeler) }
+
+pub fn Item.add_vote(edit self, vote: Vote) {
+  require not @has_vote_by(vote.labeler)
+
+  claim @votes == old @votes + [vote] and @answer == old @answer
+
+  @votes.push(vote)
+}

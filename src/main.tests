@@ -2,7 +2,9 @@
 import server/access_test { Customer }
 import server/request_search
 import server/scenarios
-import ./clients { hire, log_in, new_project, sign_up, take_page, upload, with_server }
+import ./clients {
+  hire, log_in, new_project, sign_up, take_page, truth, upload, with_server, work_once,
+}
 
 with scenarios
 
@@ -13,6 +15,7 @@ fn set_up_team(name: Str) -> Customer {
   upload(manager, project, items: 30, tests: 3)
   labeler = hire(manager, project, "{name}_labeler")
   leaver = hire(manager, project, "{name}_leaver")
+  _ = work_once(labeler, project, truth)
   expect take_page(leaver, project) is not none
   Customer {
     people: [manager, labeler],

@@ -8,9 +8,9 @@ import server/verbs { Verbs }
 import ./access { Labeling }
 import ./dealing { Unseen, Use }
 import ./item { Item }
-import ./panel { Panel }
+import ./panel { Panel, Vote }
 import ./state { database, Page, State }
-import ./terms { Categories }
+import ./terms { Categories, Name }
 
 // How long a page's items are kept from other labelers, so that two aren't asked where one would
 // do.
@@ -18,6 +18,7 @@ const hold_time = 15m
 
 pub fn add_routes(edit router: http.Router<Text>) {
   router.write("POST /projects/:id/pages", next_page)
+  router.write("POST /projects/:id/pages/:page_id/labels", answer_page)
 }
 
 data PageView is Json { id: Text, categories: Categories, texts: List<Text> }
@@ -81,4 +82,47 @@ fn held_items(state: State, project_id: Str, now: Moment) -> Set<Int> {
   }
 
   held
+}
+
+// One for each of the page's texts, in the same order.
+data Answers is Json { labels: List<Name> }
+
+// The reply is the same whether the tests were right or wrong, and whether the votes were still
+// needed. A late vote is kept too, or its labeler could be given the item again.
+fn answer_page(
+  caller: SignedIn<Text>,
+  request: Request,
+  id: Str,
+  page_id: Str,
+  sent: Answers,
+) -> Response {
+  database.write(request, caller, (state, tx) => {
+    labeling = access.as_labeler(state, tx.user_id, id)
+    page = current_page(labeling, page_id)
+    if sent.labels.size != page.numbers.size {
+      fail error.with_field(error.bad_request("must have one label for each text"), "labels")
+    }
+
+    var labeler = copy labeling.labeler
+    for position, number in page.numbers {
+      said = labeling.project.category(sent.labels[position], "labels[{position}]")
+      var item = state.item(labeling.id, number)
+      item.add_vote(Vote { labeler: labeling.member, said })
+      match item.answer {
+        some(truth) => labeler.card.record(truth, said)
+        none => labeler.real_votes += 1
+      }
+
+      state.items.put((labeling.id, number), item)
+    }
+
+    labeler.page = none
+    state.labelers.put(labeling.key(), labeler)
+    http.empty(204)
+  })
+}
+
+fn current_page(labeling: Labeling, page_id: Str) -> Page {
+  if labeling.labeler.page is some(page) and page.id == page_id { return page }
+  fail error.conflict("that page was already answered, or isn't yours", code: "not_current_page")
 }

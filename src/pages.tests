@@ -1,7 +1,11 @@
 import json
 import tasks
 import server/scenarios { wait }
-import ./clients { hire, new_project, sign_up, take_page, upload, with_server }
+import server/two_worlds
+import ./clients {
+  answer, hire, mistake, new_project, sign_up, take_page, truth, upload, with_server, work,
+  work_once,
+}
 
 with scenarios
 
@@ -71,5 +75,70 @@ test "labelers who ask at the same time get different real items" {
     pages = simulate(only: [], () => tasks.map_index(3, i => take_page(team[i], project)))
     given = pages.flat_map(page => real_texts(page?.texts else []))
     expect given.size == 12 and Set.of(given).size == 12
+  })
+}
+
+test "a labeler sees each text once, and is scored on the tests among them" {
+  with_server(() => {
+    ann = sign_up("ann")
+    project = new_project(ann, `{"min_confidence":99,"accuracy_floor":50}`)
+    upload(ann, project, items: 40, tests: 12)
+    seen = work(hire(ann, project, "bo"), project, text => truth(text).replace("fox", "dog"))
+    expect seen.size == 52 and Set.of(seen).size == 52
+
+    bo = ann.get("{project}/labelers")
+    expect bo.text_at("labelers.0.standing") == "trusted"
+    expect bo.int_at("labelers.0.tests") == 12 and bo.int_at("labelers.0.mistakes") == 4
+    expect bo.json_at("labelers.0.confusions") == `[{"answer":"fox","said":"dog","times":4}]`
+  })
+}
+
+test "a page is answered whole, once, and by its own labeler" {
+  with_server(() => {
+    ann = sign_up("ann")
+    project = new_project(ann)
+    upload(ann, project, items: 30, tests: 10)
+    (bo, cy) = (hire(ann, project, "bo"), hire(ann, project, "cy"))
+    page = take_page(bo, project) else panic("there's work")
+    expect answer(cy, project, page, truth).status() == 409
+    expect bo.post("{project}/pages/{page.id}/labels", `{"labels":["cat"]}`).status() == 400
+    bad_last = answer(bo, project, page, text => if text == page.texts[9] { "cow" } else { "cat" })
+    expect bad_last.text_at("field") == "labels[9]"
+
+    statuses =
+      simulate(only: [], () => tasks.map_index(2, _ => answer(bo, project, page, truth).status()))
+    expect statuses.sorted() == [204, 409]
+    expect ann.get("{project}/labelers").int_at("labelers.0.tests") == 5
+  })
+}
+
+test "a labeler below the floor gets no more work, even if they're added again" {
+  with_server(() => {
+    ann = sign_up("ann")
+    project = new_project(ann)
+    upload(ann, project, items: 30, tests: 10)
+    bo = hire(ann, project, "bo")
+    _ = work_once(bo, project, mistake)
+    expect bo.post("{project}/pages", "").text_at("error") == "below_floor"
+    expect ann.delete("{project}/labelers/bo").status() == 204
+    expect ann.put("{project}/labelers/bo", "").status() == 204
+    expect bo.post("{project}/pages", "").text_at("error") == "below_floor"
+    expect ann.get("{project}/labelers").text_at("labelers.0.standing") == "below_floor"
+  })
+}
+
+test "a labeler who stays above the floor can't tell whether they got a test right" {
+  two_worlds.run(with_server, worlds => {
+    ann = sign_up("ann")
+    project = new_project(ann, `{"trial_tests":1,"accuracy_floor":0}`)
+    bo = hire(ann, project, "bo")
+    start = `{"items":[{"text":"purrs"},{"text":"yaps","answer":`
+    _ = worlds.secretly_either(
+      owner: ann,
+      outsiders: [bo],
+      () => ann.post("{project}/items", start + `"dog"}]}`),
+      () => ann.post("{project}/items", start + `"fox"}]}`),
+    )
+    expect work(bo, project, _ => "dog").size == 2
   })
 }

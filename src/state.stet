@@ -87,6 +87,13 @@ pub fn State.panel(self, project_id: Str, project: Project) -> Panel {
   Panel(project.terms, project.categories.size, cards)
 }
 
+fn State.may_vote(self, user_id: Str, project_id: Str) -> Bool {
+  @projects.get(project_id) is some(project)
+    and @labelers.get((project_id, user_id)) is some(labeler)
+    and labeler.is_active
+    and not labeler.card.is_below_floor(project.terms)
+}
+
 fn State.is_manager(self, user_id: Str, project_id: Str) -> Bool {
   @projects.get(project_id) is some(project) and project.manager == user_id
 }
@@ -108,8 +115,11 @@ pub State is saved_state.Stored {
 
     tx.guard_rule("only the manager adds or removes a labeler", manager_picks_labelers)
 
-    scorecards_are_kept = labelers.all_changes(before.labelers, ((_, member), was, now) => {
-      was is none or was?.card == now?.card or (now is not none and member == tx.user_id)
+    // So once someone is below the floor, they stay there.
+    scorecards_are_kept = labelers.all_changes(before.labelers, ((id, member), was, now) => {
+      was is none
+        or was?.card == now?.card
+        or (now is not none and member == tx.user_id and before.may_vote(member, id))
     })
 
     tx.guard_rule("only a labeler's own answers change their scorecard", scorecards_are_kept)
@@ -129,5 +139,20 @@ pub State is saved_state.Stored {
     })
 
     tx.guard_rule("only the manager adds an item, and its answer never changes", manager_adds_items)
+
+    votes_are_only_added = items.all_changes(before.items, ((id, _), was, now) => {
+      some(old_item) = was else return true
+      some(item) = now else return false
+      item.votes == old_item.votes
+        or (item.votes.last() is some(vote)
+          and item.votes == old_item.votes + [vote]
+          and vote.labeler == tx.user_id
+          and before.may_vote(tx.user_id, id))
+    })
+
+    tx.guard_rule(
+      "a vote is added only by its own labeler, and never changes",
+      votes_are_only_added,
+    )
   }
 }

@@ -1,5 +1,6 @@
 // These tests break each rule in `State.rules` on purpose. The routes never do, so nothing else
 // would notice if a rule were weakened or removed.
+import ./panel { Vote }
 
 // Ann manages the project "p", which has one item, and Bo labels for it.
 fn example() -> State {
@@ -13,7 +14,10 @@ fn example() -> State {
 }
 
 fn is_allowed(user_id: Str, make_edit: fn(edit State)) -> Bool {
-  before = example()
+  is_allowed_from(example(), user_id, make_edit)
+}
+
+fn is_allowed_from(before: State, user_id: Str, make_edit: fn(edit State)) -> Bool {
   var after = copy before, tx = saved_state.fake_tx(user_id, Moment.epoch())
   make_edit(edit after)
   saved_state.run_rules(before, after, edit tx)
@@ -54,4 +58,37 @@ test "only the manager adds a text or an item, and then it stays as it is" {
   expect not is_allowed("bo", state => state.items.insert(("p", 1), Item(1)))
   expect not is_allowed("ann", state => state.items.put(("p", 0), Item(1)))
   expect not is_allowed("ann", state => state.items.remove(("p", 0)))
+}
+
+fn vote_as(edit state: State, labeler: Str, said: Category = 0) {
+  var item = Item(none)
+  item.add_vote(Vote { labeler, said })
+  state.items.put(("p", 0), item)
+}
+
+test "a vote is added only by its own labeler, and never changes" {
+  expect is_allowed("bo", state => vote_as(edit state, "bo"))
+  expect not is_allowed("bo", state => vote_as(edit state, "cy"))
+  expect not is_allowed("ann", state => vote_as(edit state, "ann"))
+
+  var voted = example()
+  vote_as(edit voted, "bo")
+  expect not is_allowed_from(voted, "bo", state => vote_as(edit state, "bo", said: 1))
+  expect not is_allowed_from(voted, "bo", state => state.items.put(("p", 0), Item(none)))
+}
+
+test "someone who is removed or below the floor can't vote, or mend their scorecard" {
+  var stopped = example()
+  if each(true, false) {
+    change_bo(edit stopped, bo => { bo.is_active = false })
+  } else {
+    change_bo(edit stopped, bo => for _ in 0..4 { bo.card.record(0, 1) })
+  }
+
+  expect not is_allowed_from(stopped, "bo", state => vote_as(edit state, "bo"))
+  expect not is_allowed_from(
+    stopped,
+    "bo",
+    state => change_bo(edit state, bo => bo.card.record(0, 0)),
+  )
 }
