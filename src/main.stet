@@ -13,6 +13,7 @@ import ./accounts
 import ./labelers
 import ./pages
 import ./projects
+import ./results
 import ./state { database }
 import ./uploads
 
@@ -22,6 +23,7 @@ fn add_routes(edit router: http.Router<Text>) {
   labelers.add_routes(edit router)
   uploads.add_routes(edit router)
   pages.add_routes(edit router)
+  results.add_routes(edit router)
   router.health("/healthz", () => true)
 }
 

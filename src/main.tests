@@ -19,7 +19,7 @@ fn set_up_team(name: Str) -> Customer {
   expect take_page(leaver, project) is not none
   Customer {
     people: [manager, labeler],
-    refused: [(labeler, "/projects/:id/labelers/*"), (labeler, "/projects/:id/items")],
+    refused: [(labeler, "/projects/:id/* except /projects/:id/pages/*")],
     leavers: [
       (spare, spare.new_request("POST", "/logout", "")),
       (leaver, manager.new_request("DELETE", "{project}/labelers/{name}_leaver", "")),

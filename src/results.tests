@@ -1,0 +1,99 @@
+import server/scenarios { wait }
+import ./clients {
+  answer, hire, mistake, new_project, sign_up, take_page, truth, upload, with_server, work,
+  work_once,
+}
+
+with scenarios
+
+test "the export has labels with their confidence, and the unresolved items apart" {
+  with_server(() => {
+    ann = sign_up("ann")
+    project = new_project(ann, `{"min_confidence":60,"trial_tests":1}`)
+    expect ann.get("{project}/export").body == `{"labeled":[],"unresolved":[]}`
+
+    upload(ann, project, items: 1, tests: 1)
+    _ = work(hire(ann, project, "bo"), project, truth)
+    _ = ann.post("{project}/items", `{"items":[{"text":"a \"new\" one"}]}`)
+
+    // After one cat, Bo says cat of 29/45 of cats, and of 10/45 of dogs and of foxes.
+    reply = ann.get("{project}/export")
+    expect reply.json_at("unresolved.0")
+      == `{"id":0,"text":"cat 0 item of ann","status":"needs_votes","label":null,`
+        + `"best_guess":"cat","confidence":59.18,"votes":1}`
+    expect reply.json_at("unresolved.1")
+      == `{"id":2,"text":"a \"new\" one","status":"needs_votes","label":null,`
+        + `"best_guess":null,"confidence":null,"votes":0}`
+
+    // Two such votes give 29² / (29² + 10² + 10²).
+    _ = work(hire(ann, project, "cy"), project, _ => "cat")
+    expect ann.get("{project}/export").json_at("labeled")
+      == `[{"id":0,"text":"cat 0 item of ann","status":"labeled","label":"cat",`
+        + `"best_guess":"cat","confidence":80.79,"votes":2}]`
+  })
+}
+
+test "when a labeler falls below the floor, their labels are taken back and decided again" {
+  with_server(() => {
+    ann = sign_up("ann")
+    project = new_project(ann, `{"min_confidence":70,"vote_limit":1,"accuracy_floor":100}`)
+    upload(ann, project, items: 30, tests: 30)
+
+    // Bo passes his trial while he gets every real item wrong.
+    bo = hire(ann, project, "bo")
+    for _ in 0..2 {
+      _ = work_once(bo, project, text => if text.contains("test") {
+        truth(text)
+      } else {
+        mistake(text)
+      })
+    }
+
+    expect ann.get(project).int_at("items.labeled") == 10
+    _ = work_once(bo, project, mistake)
+    expect ann.get(project).json_at("items")
+      == `{"tests":30,"labeled":0,"needs_votes":30,"at_vote_limit":0}`
+
+    _ = work(hire(ann, project, "cy"), project, truth)
+    reply = ann.get("{project}/export")
+    for i in 0..30 {
+      expect reply.text_at("labeled.{i}.label") == truth(reply.text_at("labeled.{i}.text"))
+    }
+  })
+}
+
+test "only the items that are in doubt get more opinions, up to the limit" {
+  with_server(() => {
+    ann = sign_up("ann")
+    project = new_project(ann, `{"min_confidence":97,"vote_limit":3}`)
+    upload(ann, project, items: 30, tests: 10)
+    _ = work(hire(ann, project, "bo"), project, truth)
+    _ = work(hire(ann, project, "cy"), project, text => {
+      if text.starts_with("dog 1 item") { "fox" } else { truth(text) }
+    })
+
+    seen = work(hire(ann, project, "di"), project, truth)
+    expect seen.filter(text => text.contains("item")) == ["dog 1 item of ann"]
+    expect take_page(hire(ann, project, "ed"), project) is none
+    expect ann.get(project).json_at("items")
+      == `{"tests":10,"labeled":29,"needs_votes":0,"at_vote_limit":1}`
+  })
+}
+
+test "a late vote past the limit is a spare, and a removed labeler's votes still count" {
+  with_server(() => {
+    ann = sign_up("ann")
+    project = new_project(ann, `{"vote_limit":1,"trial_tests":1}`)
+    upload(ann, project, items: 1, tests: 1)
+    (bo, cy) = (hire(ann, project, "bo"), hire(ann, project, "cy"))
+    late = take_page(bo, project) else panic("there's work")
+    wait(1h)
+    _ = work(cy, project, truth)
+    before = ann.get("{project}/export").body
+    expect answer(bo, project, late, text => if text.contains("test") { "cat" } else { "fox" })
+        .status()
+      == 204
+    expect ann.delete("{project}/labelers/cy").status() == 204
+    expect ann.get("{project}/export").body == before and before.contains(`"votes":1`)
+  })
+}
