@@ -17,7 +17,7 @@ import ./terms { Categories, Name }
 const hold_time = 15m
 
 pub fn add_routes(edit router: http.Router<Text>) {
-  router.write("POST /projects/:id/pages", next_page)
+  router.with(http.Options { cpu: 2s }, group => group.write("POST /projects/:id/pages", next_page))
   router.write("POST /projects/:id/pages/:page_id/labels", answer_page)
 }
 
@@ -26,6 +26,16 @@ data PageView is Json { id: Text, categories: Categories, texts: List<Text> }
 // A labeler is given the same page until they answer it. If they could pass on one, they could
 // dodge the tests, or find them by which texts keep coming back.
 fn next_page(caller: SignedIn<Text>, request: Request, id: Str) -> Response {
+  // To find that there's no work takes a look at every item, and idle labelers keep asking. So look
+  // first in a read, which doesn't hold up other writers.
+  now = Clock.now()
+  if not database.read(
+    request,
+    state => has_work(state, access.as_labeler(state, caller.id, id), now),
+  ) {
+    return http.empty(204)
+  }
+
   database.write(request, caller, (state, tx) => {
     labeling = access.as_labeler(state, tx.user_id, id)
     if labeling.labeler.page is some(page) { return show(state, labeling, page) }
@@ -38,6 +48,11 @@ fn next_page(caller: SignedIn<Text>, request: Request, id: Str) -> Response {
     _ = state.labelers.update(labeling.key(), labeler => { labeler.page = page })
     show(state, labeling, page)
   })
+}
+
+fn has_work(state: State, labeling: Labeling, now: Moment) -> Bool {
+  var rng = random.new(0)  // The seed decides which items are chosen, but not whether any are.
+  labeling.labeler.page is not none or not choose_items(state, labeling, now, edit rng).is_empty()
 }
 
 fn show(state: State, labeling: Labeling, page: Page) -> Response {
