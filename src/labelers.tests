@@ -35,3 +35,14 @@ test "confusions are listed with the commonest first" {
     Confusion { answer: "cat", said: "dog", times: 1 },
   ]
 }
+
+test "a project has at most 200 labelers, who can still be added again" with scenarios {
+  with_server(() => {
+    ann = sign_up("ann")
+    project = new_project(ann)
+    for i in 0..200 { _ = hire(ann, project, "labeler{i}") }
+    _ = sign_up("bo")
+    expect ann.put("{project}/labelers/bo", "").text_at("error") == "too_many_labelers"
+    expect ann.put("{project}/labelers/labeler0", "").status() == 204
+  })
+}

@@ -142,3 +142,23 @@ test "a labeler who stays above the floor can't tell whether they got a test rig
     expect work(bo, project, _ => "dog").size == 2
   })
 }
+
+// This runs many times, with a crash, a power loss or a disk fault at each write in turn.
+test "whatever fails, an accepted page is kept, and a retry doesn't count it twice" {
+  with_server(() => {
+    ann = sign_up("ann")
+    project = new_project(ann)
+    upload(ann, project, items: 10, tests: 10)
+    team = ["bo", "cy"].map(name => hire(ann, project, name))
+    pages = team.map(labeler => take_page(labeler, project) else panic("there's work"))
+    replies = simulate(() => tasks.map_index(2, i => answer(team[i], project, pages[i], truth)))
+
+    for i, reply in replies {
+      retry = answer(team[i], project, pages[i], truth).status()
+      expect retry == 409 or (retry == 204 and reply.end is not :status(204))
+      expect ann.get("{project}/labelers").int_at("labelers.{i}.tests") == 5
+    }
+
+    expect ann.get("{project}/export").body.count(`"votes":1}`) == 10
+  })
+}
