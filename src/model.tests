@@ -1,6 +1,7 @@
 // Compares the whole server with a slow model, which keeps only a list of the answers that were
 // given, and works everything out from that as README.md describes it.
 import json { Json }
+import random
 import server/scenarios { kill, start, wait }
 import ./clients {
   Given, answer, hire, mistake, new_project, sign_up, take_page, truth, upload, with_server,
@@ -118,7 +119,7 @@ fn Model.ask(edit self, who: Int, labeler: scenarios.TestClient, project: Str) -
   page
 }
 
-test "pages and exports agree with a plain model" (steps: List<Step>) with scenarios {
+fn expect_agreement(steps: [Step]) {
   with_server(() => {
     ann = sign_up("ann")
     project = new_project(ann, terms)
@@ -149,4 +150,23 @@ test "pages and exports agree with a plain model" (steps: List<Step>) with scena
       expect_export(model.history, export)
     }
   })
+}
+
+test "pages and exports agree with a plain model" (steps: List<Step>) with scenarios {
+  expect_agreement(steps)
+}
+
+// Generated runs are short, and seldom get as far as a late vote on an item that's at its limit.
+test "long runs agree with a plain model" with scenarios {
+  var rng = random.new(each(0..40))
+  expect_agreement(List.filled_by(40, _ => {
+    who = rng.below(3)
+    match rng.below(10) {
+      0..=2 => Step.ask(who)
+      3..=4 => :let_holds_end
+      5..=6 => :work(who, :careful)
+      7..=8 => :work(who, :calls_foxes_dogs)
+      else => :work(who, :careless)
+    }
+  }))
 }
