@@ -38,11 +38,25 @@ pub fn deal(
 ) -> List<Int> {
   require test_count <= page_size / 2
 
+  claim every number in result { 0 <= number < item_count and use_of(number) is not :neither }
+  claim if result.is_empty() {
+    every number in 0..item_count { use_of(number) is not :real }
+  }
+
   var order = List.filled_by(item_count, number => number)
+  prove every n in 0..item_count { order[n] == n and order.has(n) }
   rng.shuffle(edit order)
+  prove every n in order { 0 <= n < item_count }
+  prove every n in 0..item_count { order.has(n) }
 
   var tests = List<Int>(), real = List<Int>()
-  for number in order {
+  for at, number in order {
+    invariant every n in tests { 0 <= n < item_count and use_of(n) is :test }
+    invariant every n in real { 0 <= n < item_count and use_of(n) is :real }
+    invariant if real.is_empty() {
+      every n in order[..at] { use_of(n) is not :real }
+    }
+
     if tests.size == test_count and real.size == page_size { break }
     match use_of(number) {
       :test => if tests.size < test_count { tests.push(number) }

@@ -82,6 +82,18 @@ fn choose_items(state: State, labeling: Labeling, now: Moment, edit rng: Rng) ->
 }
 
 fn use_for(member: Str, item: Item, is_held: Bool, panel: Panel) -> Use {
+  claim if result is not :neither {
+    every vote in item.votes { vote.labeler != member }
+  }
+
+  claim if item.answer is none and not is_held and not item.has_vote_by(member) {
+    (result is :real) == (panel.judge(item.votes).status is :needs_votes)
+  } else {
+    result is not :real
+  }
+
+  claim if result is :test { item.answer is not none }
+
   if item.has_vote_by(member) { return :neither }
   if item.is_test() { return :test }
   if not is_held and panel.judge(item.votes).status is :needs_votes { :real } else { :neither }

@@ -18,13 +18,16 @@ pub type Status = labeled | needs_votes | at_vote_limit
 pub data Verdict { status: Status, guess: Guess?, votes: Size }
 
 // The labelers whose votes count, each with their `Scorecard.chances`.
-pub type Panel { terms: Terms, category_count: Size, chances: Map<Text, List<List<F64>>> }
+pub type Panel {
+  pub readonly terms: Terms,
+  category_count: Size,
+  chances: Map<Text, List<List<F64>>>,
+}
 
 pub fn Panel.new(terms: Terms, category_count: Size, cards: Map<Text, Scorecard>) -> Panel {
   claim result.terms == terms
   claim every labeler: Text {
-    result.chances.has(labeler)
-      == (cards.get(labeler) is some(card) and not card.is_below_floor(terms))
+    result.has(labeler) == (cards.get(labeler) is some(card) and not card.is_below_floor(terms))
   }
 
   var chances = Map<Text, List<List<F64>>>()
@@ -35,10 +38,12 @@ pub fn Panel.new(terms: Terms, category_count: Size, cards: Map<Text, Scorecard>
   Panel { terms, category_count, chances }
 }
 
+pub fn Panel.has(self, labeler: Str) -> Bool { @chances.has(labeler) }
+
 // A page that's answered late can take an item past the vote limit. Those votes are spares, which
 // move up if an earlier voter is dropped.
 fn Panel.counted(self, votes: [Vote]) -> List<Vote> {
-  var counted = votes.filter(vote => @chances.has(vote.labeler))
+  var counted = votes.filter(vote => @has(vote.labeler))
   counted.truncate(@terms.vote_limit)
   counted
 }
@@ -65,7 +70,7 @@ fn Panel.weigh(self, counted: [Vote]) -> Guess {
 }
 
 pub fn Panel.judge(self, votes: [Vote]) -> Verdict {
-  claim result.votes == min(votes.count(vote => @chances.has(vote.labeler)), @terms.vote_limit)
+  claim result.votes == min(votes.count(vote => @has(vote.labeler)), @terms.vote_limit)
   claim (result.guess is none) == (result.votes == 0)
   claim (result.status is :labeled)
     == (result.guess is some(guess) and guess.confidence >= 100 * @terms.min_confidence)
@@ -92,7 +97,7 @@ pub fn Panel.judge(self, votes: [Vote]) -> Verdict {
 
 // Every verdict is what it would be if a labeler who is off the panel had never voted.
 pub proof fn dropped_votes_are_ignored(panel: Panel, votes: [Vote], dropped: Text) {
-  require not panel.chances.has(dropped)
+  require not panel.has(dropped)
 
   spec others = votes.filter(vote => vote.labeler != dropped)
   claim if panel.judge(votes) returns verdict {
@@ -100,8 +105,8 @@ pub proof fn dropped_votes_are_ignored(panel: Panel, votes: [Vote], dropped: Tex
   }
 
   prove identical(
-    others.filter(vote => panel.chances.has(vote.labeler)),
-    votes.filter(vote => panel.chances.has(vote.labeler)),
+    others.filter(vote => panel.has(vote.labeler)),
+    votes.filter(vote => panel.has(vote.labeler)),
   )
   prove identical(panel.counted(others), panel.counted(votes))
 }

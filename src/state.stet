@@ -82,8 +82,30 @@ pub fn State.text(self, project_id: Str, number: Int) -> Text {
 
 // Labelers who were removed are on it too, since their work still counts.
 pub fn State.panel(self, project_id: Str, project: Project) -> Panel {
+  claim result.terms == project.terms
+  claim every member: Text {
+    result.has(member)
+      == (@labelers.row((project_id, member)) is some(labeler)
+        and not labeler.card.is_below_floor(project.terms))
+  }
+
   var cards = Map<Text, Scorecard>()
-  for row in @labelers.all().under(project_id) { cards[row.key().1] = row.value().card }
+  rows = @labelers.all().under(project_id).to_list()
+  prove every (key, labeler) in rows { key.0 == project_id and @labelers.row(key) == some(labeler) }
+  for at, (key, labeler) in rows {
+    invariant every member, card in cards {
+      @labelers.row((project_id, member)) is some(row) and identical(row.card, card)
+    }
+
+    invariant every i in 0..at { cards.has(rows[i].0.1) }
+
+    cards[key.1] = labeler.card
+  }
+
+  prove every member: Text {
+    if @labelers.row((project_id, member)) is not none { cards.has(member) }
+  }
+
   Panel(project.terms, project.categories.size, cards)
 }
 
@@ -107,13 +129,17 @@ pub State is saved_state.Stored {
 
     // Votes refer to categories by position, and a lower floor would bring dropped votes back.
     projects_are_fixed = projects.all_old_rows(before.projects, _ => false)
-    tx.guard_rule("a project's manager, categories and terms never change", projects_are_fixed)
+    kept_projects_are_fixed =
+      tx.keeps_rule("a project's manager, categories and terms never change", projects_are_fixed)
+    proved require kept_projects_are_fixed
 
     manager_picks_labelers = labelers.all_changes(before.labelers, ((id, _), was, now) => {
       was?.is_active == now?.is_active or before.is_manager(tx.user_id, id)
     })
 
-    tx.guard_rule("only the manager adds or removes a labeler", manager_picks_labelers)
+    kept_manager_picks_labelers =
+      tx.keeps_rule("only the manager adds or removes a labeler", manager_picks_labelers)
+    proved require kept_manager_picks_labelers
 
     // So once someone is below the floor, they stay there.
     scorecards_are_kept = labelers.all_changes(before.labelers, ((id, member), was, now) => {
@@ -122,13 +148,17 @@ pub State is saved_state.Stored {
         or (now is not none and member == tx.user_id and before.may_vote(member, id))
     })
 
-    tx.guard_rule("only a labeler's own answers change their scorecard", scorecards_are_kept)
+    kept_scorecards_are_kept =
+      tx.keeps_rule("only a labeler's own answers change their scorecard", scorecards_are_kept)
+    proved require kept_scorecards_are_kept
 
     manager_adds_texts = texts.all_changes(before.texts, ((id, _), was, _) => {
       was is none and before.is_manager(tx.user_id, id)
     })
 
-    tx.guard_rule("only the manager adds a text, and it never changes", manager_adds_texts)
+    kept_manager_adds_texts =
+      tx.keeps_rule("only the manager adds a text, and it never changes", manager_adds_texts)
+    proved require kept_manager_adds_texts
 
     manager_adds_items = items.all_changes(before.items, ((id, _), was, now) => {
       match (was, now) {
@@ -138,7 +168,11 @@ pub State is saved_state.Stored {
       }
     })
 
-    tx.guard_rule("only the manager adds an item, and its answer never changes", manager_adds_items)
+    kept_manager_adds_items = tx.keeps_rule(
+      "only the manager adds an item, and its answer never changes",
+      manager_adds_items,
+    )
+    proved require kept_manager_adds_items
 
     votes_are_only_added = items.all_changes(before.items, ((id, _), was, now) => {
       some(old_item) = was else return true
@@ -150,9 +184,10 @@ pub State is saved_state.Stored {
           and before.may_vote(tx.user_id, id))
     })
 
-    tx.guard_rule(
+    kept_votes_are_only_added = tx.keeps_rule(
       "a vote is added only by its own labeler, and never changes",
       votes_are_only_added,
     )
+    proved require kept_votes_are_only_added
   }
 }
