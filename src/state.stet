@@ -102,10 +102,6 @@ pub fn State.panel(self, project_id: Str, project: Project) -> Panel {
     cards[key.1] = labeler.card
   }
 
-  prove every member: Text {
-    if @labelers.row((project_id, member)) is not none { cards.has(member) }
-  }
-
   Panel(project.terms, project.categories.size, cards)
 }
 
