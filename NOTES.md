@@ -21,3 +21,23 @@
 6. An answer that was accepted is never lost or changed.
 7. Only a project's manager sees its results or changes its items and labelers, and only its
    labelers vote.
+
+## Other rules
+- Anyone may sign up, and a manager may add any member but themselves, without asking them. To
+  anyone else, a project's routes answer 404. Accounts, projects and items can't be deleted.
+- An upload is saved whole or not at all. A text that the project already has, byte for byte, keeps
+  its id. If it comes with a different answer, or gains or loses one, that's 409 `answer_differs`.
+- Labelers get 409 `not_ready` until the project has `trial_tests` tests.
+- Up to half of a page is tests during the trial. Then each page has one, until half of the tests
+  are used, and the rest are spread over the work that the labeler could still be given. Someone who
+  has answered every test goes on without any. Tests are never given without real work.
+- Votes count during the trial, with the little weight that a few tests give them.
+- A labeler gets the same page until they answer it, and answers all of it or none. A second answer
+  is 409 `not_current_page`.
+- A page's real items are kept from other labelers for 15 minutes. A later answer is still accepted.
+  If it takes an item past the vote limit, it counts only once an earlier voter is dropped.
+- A labeler who is below the floor gets 403 `below_floor`. Their votes don't use up the vote limit.
+- A removed labeler's votes still count. If they're added again, they have the same scorecard.
+- An item stays `needs_votes` if every labeler has already voted on it, until another is added.
+- Confidence is rounded to two places before it's compared. A tie's `best_guess` is the earlier
+  category. A label can be one that nobody voted for, if its voters are known to confuse it that way.
