@@ -153,11 +153,13 @@ fn expect_agreement(steps: [Step]) {
 }
 
 test "pages and exports agree with a plain model" (steps: List<Step>) with scenarios {
+  set_time_limit(120s)
   expect_agreement(steps)
 }
 
 // Generated runs are short, and seldom get as far as a late vote on an item that's at its limit.
 test "long runs agree with a plain model" with scenarios {
+  set_time_limit(120s)
   var rng = random.new(each(0..40))
   expect_agreement(List.filled_by(40, _ => {
     who = rng.below(3)

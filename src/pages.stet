@@ -134,6 +134,8 @@ fn answer_page(
     for position, number in page.numbers {
       said = labeling.project.category(sent.labels[position], "labels[{position}]")
       var item = state.item(labeling.id, number)
+
+      // allow(slow-guard): this check for a second vote is wanted, and reads at most 200 votes.
       item.add_vote(Vote { labeler: labeling.member, said })
       match item.answer {
         some(truth) => labeler.card.record(truth, said)
