@@ -40,4 +40,5 @@
 - A removed labeler's votes still count. If they're added again, they have the same scorecard.
 - An item stays `needs_votes` if every labeler has already voted on it, until another is added.
 - Confidence is rounded to two places before it's compared. A tie's `best_guess` is the earlier
-  category. A label can be one that nobody voted for, if its voters are known to confuse it that way.
+  category, and two chances tie if they differ by less than one part in a billion.
+- A label can be one that nobody voted for, if its voters are known to confuse it that way.

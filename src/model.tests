@@ -6,6 +6,7 @@ import server/scenarios { kill, start, wait }
 import ./clients {
   Given, answer, hire, mistake, new_project, sign_up, take_page, truth, upload, with_server,
 }
+import ./exact { Ballot, TestAnswer }
 
 const terms = `{"min_confidence":80,"vote_limit":2,"accuracy_floor":60,"trial_tests":4}`
 const categories: List<Text> = ["cat", "dog", "fox"]
@@ -59,6 +60,21 @@ fn status(history: [Said], text: Str) -> Str {
   if counted(history, text).size < 2 { "needs_votes" } else { "at_vote_limit" }
 }
 
+fn position(category: Str) -> Int {
+  categories.find(category) else panic("that isn't a category")
+}
+
+// This is worked out exactly, since floats can't say which categories tie.
+fn best_guess(history: [Said], text: Str) -> Text {
+  ballots = counted(history, text).map(vote => Ballot {
+    said: position(vote.label),
+    tests: tests_of(history, vote.who)
+      .map(said => TestAnswer { truth: position(truth(said.text)), said: position(said.label) }),
+  })
+
+  categories[exact.best_guess(3, ballots)]
+}
+
 data Row { text: Text, status: Text, label: Text?, best_guess: Text?, confidence: F64?, votes: Int }
 data Export is Json { labeled: List<Row>, unresolved: List<Row> }
 
@@ -71,6 +87,7 @@ fn expect_export(history: [Said], export: Export) {
     expect row.status == status(history, row.text) and row.votes == counted(history, row.text).size
     expect (row.best_guess is none) == (row.votes == 0)
     (some(guess), some(confidence)) = (row.best_guess, row.confidence) else continue
+    expect guess == best_guess(history, row.text)
     expect (belief(history, row.text, guess) - confidence).abs() < 0.00501
     expect categories.all(other => belief(history, row.text, other) < confidence + 0.00501)
   }

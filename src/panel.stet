@@ -48,8 +48,19 @@ fn Panel.counted(self, votes: [Vote]) -> List<Vote> {
   counted
 }
 
+// Likelihoods that are really equal can come out apart as floats, by up to about 1e-10 of their
+// size with the most votes and tests. So those that are closer than this are a tie.
+const tie_margin = 1e-9
+
+// A tie goes to the earlier category.
+fn likeliest(likelihoods: [F64]) -> Int {
+  highest = likelihoods.max() else panic("a project has categories")
+  likelihoods.find_where(likelihood => likelihood >= highest * (1.0 - tie_margin))
+    else panic("the highest is one of them")
+}
+
 // Bayes' rule, with all categories equally likely before the votes, and labelers who err
-// independently. A tie goes to the earlier category.
+// independently.
 fn Panel.weigh(self, counted: [Vote]) -> Guess {
   // There are at most 15 factors, and none is under 1e-12, so a product never rounds to 0.
   var likelihoods = List.filled(@category_count, 1.0)
@@ -58,12 +69,9 @@ fn Panel.weigh(self, counted: [Vote]) -> Guess {
     for truth in 0..@category_count { likelihoods[truth] *= chances[truth][vote.said] }
   }
 
-  var best = 0, total = 0.0
-  for category, likelihood in likelihoods {
-    total += likelihood
-    if likelihood > likelihoods[best] { best = category }
-  }
-
+  var total = 0.0
+  for likelihood in likelihoods { total += likelihood }
+  best = likeliest(likelihoods)
   confidence = (10_000.0 * likelihoods[best] / total).round().to_int(0, 10_000)
     else panic("a share of the total is between 0 and 1")
   Guess { category: best, confidence }

@@ -1,4 +1,6 @@
+import big { Nat }
 import random
+import ./exact { Ballot, TestAnswer, times }
 
 const cat = 0
 const dog = 1
@@ -62,6 +64,74 @@ test "a tie at the vote limit stays unresolved" {
   verdict = example(Terms { vote_limit: 2, min_confidence: 51 })
     .judge(votes_of([("fair", dog), ("fair too", cat)]))
   expect verdict.status == :at_vote_limit and verdict.votes == 2
+  expect verdict.guess?.category == cat
+}
+
+fn expect_exact_guess(category_count: Size, ballots: [Ballot]) {
+  var cards = Map<Text, Scorecard>(), votes = List<Vote>()
+  for labeler, ballot in ballots {
+    var card = Scorecard(category_count)
+    for answer in ballot.tests { card.record(answer.truth, answer.said) }
+    cards["{labeler}"] = card
+    votes.push(Vote { labeler: "{labeler}", said: ballot.said })
+  }
+
+  panel = Panel(Terms { vote_limit: 15, accuracy_floor: 0 }, category_count, cards)
+  guess = panel.judge(votes).guess else panic("there are votes")
+  expect guess.category == exact.best_guess(category_count, ballots)
+
+  // The confidence is within half a unit of that category's share.
+  weights = exact.weights(category_count, ballots)
+  var total = Nat.zero()
+  for weight in weights { total = total.add(weight) }
+  (given, share) = (times(total, 2 * guess.confidence), times(weights[guess.category], 20_000))
+  expect given.compare(share.add(total)) <= 0 and share.compare(given.add(total)) <= 0
+}
+
+fn all_right(tests: Size) -> List<TestAnswer> {
+  List.filled_by(tests, i => TestAnswer { truth: i % 3, said: i % 3 })
+}
+
+test "a tie goes to the earlier category, in whatever order equal labelers vote" {
+  for voters in 1..=6 {
+    for pattern in 0..3.pow(voters) {
+      expect_exact_guess(3, List.filled_by(voters, i => Ballot {
+        said: pattern / 3.pow(i) % 3,
+        tests: all_right(3),
+      }))
+    }
+  }
+}
+
+// No order of multiplying would mend this one: 1/3 and (1 - 1/3) / 2 are different floats.
+test "a vote that says nothing leaves every category tied" {
+  for category_count in 2..=50 {
+    expect_exact_guess(category_count, [Ballot { said: category_count - 1, tests: [] }])
+  }
+}
+
+test "a slight lead isn't taken for a tie" {
+  ballots = [
+    Ballot { said: cat, tests: all_right(19_995) },
+    Ballot { said: dog, tests: all_right(19_998) },
+  ]
+  expect exact.best_guess(3, ballots) == dog
+  expect_exact_guess(3, ballots)
+}
+
+// There are only three scorecards among the voters, so that ties are common.
+test "the guess and its confidence agree with exact arithmetic" (seed: Int) {
+  var rng = random.new(seed)
+  category_count = 2 + rng.below(4)
+  records = List.filled_by(3, _ => List.filled_by(rng.below(8), _ => {
+    truth = rng.below(category_count)
+    TestAnswer { truth, said: if rng.chance(0.7) { truth } else { rng.below(category_count) } }
+  }))
+
+  expect_exact_guess(category_count, List.filled_by(1 + rng.below(15), _ => Ballot {
+    said: rng.below(category_count),
+    tests: records[rng.below(3)],
+  }))
 }
 
 test "a dropped labeler's vote has no weight, and doesn't use up the limit" {

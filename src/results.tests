@@ -97,3 +97,25 @@ test "a late vote past the limit is a spare, and a removed labeler's votes still
     expect ann.get("{project}/export").body == before and before.contains(`"votes":1`)
   })
 }
+
+test "a tie's best guess is the earlier category" {
+  with_server(() => {
+    ann = sign_up("ann")
+    project = new_project(ann, `{"min_confidence":99,"vote_limit":4,"trial_tests":3}`)
+    team = ["bo", "cy", "di", "ed"].map(name => hire(ann, project, name))
+
+    // There are three real items, so that each labeler's page has room for all three tests.
+    upload(ann, project, items: 3, tests: 3)
+    for turn, labeler in team {
+      vote = if turn % 2 == 0 { "cat" } else { "dog" }
+      seen = work(labeler, project, text => if text.contains("test") { truth(text) } else { vote })
+      expect seen.size == 6
+    }
+
+    reply = ann.get("{project}/export")
+    for i in 0..3 {
+      expect reply.text_at("unresolved.{i}.status") == "at_vote_limit"
+      expect reply.text_at("unresolved.{i}.best_guess") == "cat"
+    }
+  })
+}
