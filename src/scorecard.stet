@@ -9,12 +9,19 @@ pub type Scorecard {
   pub readonly answered: Size = 0,
   pub readonly mistakes: Size = 0,
 }
+  claim every row in @counts { row.size == @counts.size }
+  // The floor is judged by these two totals, and the weights by the counts.
+  claim @answered == @counts.sum(row => row.sum())
+  claim @answered - @mistakes == List.filled_by(@counts.size, truth => @counts[truth][truth]).sum()
 
 pub Scorecard is store.Row
 pub Scorecard is Equal
 
 pub fn Scorecard.new(category_count: Size) -> Scorecard {
-  claim result.answered == 0 and result.mistakes == 0
+  claim result.answered == 0 and result.mistakes == 0 and result.counts.size == category_count
+  claim every row in result.counts {
+    every times in row { times == 0 }
+  }
 
   Scorecard { counts: List.filled(category_count, List.filled(category_count, Size(0))) }
 }
@@ -22,11 +29,19 @@ pub fn Scorecard.new(category_count: Size) -> Scorecard {
 pub fn Scorecard.record(edit self, truth: Category, said: Category) {
   claim @answered == old @answered + 1
   claim @mistakes == old @mistakes + if said == truth { 0 } else { 1 }
-  claim @counts[truth][said] == (old @counts)[truth][said] + 1
+  claim @counts.size == (old @counts).size
+  claim every t in 0..@counts.size {
+    every s in 0..@counts.size {
+      @counts[t][s] == (old @counts)[t][s] + Int(t == truth and s == said)
+    }
+  }
 
+  spec right_before = List.filled_by(@counts.size, t => @counts[t][t])
   @counts[truth][said] += 1
   @answered += 1
   if said != truth { @mistakes += 1 }
+  prove List.filled_by(@counts.size, t => @counts[t][t])
+    == right_before.with_item_at(truth, @counts[truth][truth])
 }
 
 pub fn Scorecard.is_on_trial(self, terms: Terms) -> Bool { @answered < terms.trial_tests }
