@@ -7,7 +7,9 @@ pub check Managing { pub id: Text, pub project: Project }
 
 pub fn as_manager(state: State, user_id: Str, id: Str) -> Managing {
   claim succeeds == (state.projects.row(id) is some(project) and project.manager == user_id)
-  claim if succeeds { result.id == id }
+  claim if succeeds {
+    result.id == id and state.projects.row(id) == some(result.project)
+  }
 
   project = error.found(state.projects.get(id))
   if project.manager != user_id { fail error.not_found() }
@@ -22,6 +24,12 @@ pub fn as_labeler(state: State, user_id: Str, id: Str) -> Labeling {
       and state.labelers.row((id, user_id)) is some(labeler)
       and labeler.is_active
       and not labeler.card.is_below_floor(project.terms))
+  claim if succeeds {
+    result.id == id
+      and result.member == user_id
+      and state.projects.row(id) == some(result.project)
+      and state.labelers.row((id, user_id)) == some(result.labeler)
+  }
 
   project = error.found(state.projects.get(id))
   labeler = error.found(state.labelers.get((id, user_id)))

@@ -13,7 +13,17 @@ pub data Unseen { tests: Size, real_items: Size }
 // be given, so that there's no long stretch at the end in which it's safe to stop trying.
 pub fn tests_wanted(terms: Terms, card: Scorecard, unseen: Unseen, edit rng: Rng) -> Size {
   claim result <= unseen.tests
-  claim if card.is_on_trial(terms) and unseen.tests > 0 { result > 0 }
+  claim if card.answered < terms.trial_tests {
+    result == min(min(terms.trial_tests - card.answered, 5), unseen.tests)
+  } else {
+    result <= 1
+  }
+
+  // A page goes without a test only once half of them are used, and there are too few for the rest
+  // of the work.
+  claim if result == 0 and unseen.tests > 0 {
+    unseen.tests <= card.answered and 9 * unseen.tests < unseen.real_items
+  }
 
   if card.is_on_trial(terms) {
     return min(min(terms.trial_tests - card.answered, page_size / 2), unseen.tests)
@@ -27,9 +37,12 @@ pub fn tests_wanted(terms: Terms, card: Scorecard, unseen: Unseen, edit rng: Rng
 // What an item could be on this labeler's page.
 pub type Use = test | real | neither
 
+// The numbers of a page's items, before they're mixed.
+data Hand { tests: List<Int>, real: List<Int> }
+
 // Returns the numbers of a page's items, or none of them if there's no real work. Both kinds are
 // drawn at random and then shuffled, so neither a text's neighbors nor its position says which it
-// is. Tests are never more than half of a page, even of a short one.
+// is.
 pub fn deal(
   item_count: Size,
   test_count: Size,
@@ -39,22 +52,71 @@ pub fn deal(
   require test_count <= page_size / 2
 
   claim every number in result { 0 <= number < item_count and use_of(number) is not :neither }
-  claim if result.is_empty() {
-    every number in 0..item_count { use_of(number) is not :real }
+  claim result.size <= 10 and result.all_distinct(number => number)
+
+  // These two are what a page's size gives away.
+  claim if result.size == 1 { use_of(result[0]) is :real }
+  claim if result.size < 10 {
+    every number in 0..item_count {
+      if use_of(number) is :real { result.has(number) }
+    }
+  }
+
+  hand = draw(item_count, test_count, edit rng, use_of)
+  prove (hand.tests + hand.real).all_distinct(n => n)
+  var page = hand.tests + hand.real
+  rng.shuffle(edit page)
+  page
+}
+
+fn draw(item_count: Size, test_count: Size, edit rng: Rng, use_of: pure fn(Int) -> Use) -> Hand {
+  require test_count <= page_size / 2
+
+  claim every number in result.tests { 0 <= number < item_count and use_of(number) is :test }
+  claim every number in result.real { 0 <= number < item_count and use_of(number) is :real }
+  claim result.tests.all_distinct(number => number) and result.real.all_distinct(number => number)
+  claim result.tests.size + result.real.size <= 10
+  claim if result.tests.size + result.real.size < 10 {
+    every number in 0..item_count {
+      if use_of(number) is :real { result.real.has(number) }
+    }
+  }
+
+  // Tests are never more than half of a page, even of a short one. Otherwise there are as many as
+  // were asked for, unless they've run out.
+  claim result.tests.size <= min(test_count, result.real.size)
+  claim if result.tests.size < min(test_count, result.real.size) {
+    every number in 0..item_count {
+      if use_of(number) is :test { result.tests.has(number) }
+    }
   }
 
   var order = List.filled_by(item_count, number => number)
   prove every n in 0..item_count { order[n] == n and order.has(n) }
+  prove order.all_distinct(n => n)
   rng.shuffle(edit order)
   prove every n in order { 0 <= n < item_count }
   prove every n in 0..item_count { order.has(n) }
+  prove order.all_distinct(n => n)
 
   var tests = List<Int>(), real = List<Int>()
   for at, number in order {
     invariant every n in tests { 0 <= n < item_count and use_of(n) is :test }
     invariant every n in real { 0 <= n < item_count and use_of(n) is :real }
-    invariant if real.is_empty() {
-      every n in order[..at] { use_of(n) is not :real }
+    invariant tests.size <= test_count and real.size <= page_size
+    invariant every n in tests { order[..at].has(n) }
+    invariant every n in real { order[..at].has(n) }
+    invariant tests.all_distinct(n => n) and real.all_distinct(n => n)
+    invariant if real.size < page_size {
+      every n in order[..at] {
+        if use_of(n) is :real { real.has(n) }
+      }
+    }
+
+    invariant if tests.size < test_count {
+      every n in order[..at] {
+        if use_of(n) is :test { tests.has(n) }
+      }
     }
 
     if tests.size == test_count and real.size == page_size { break }
@@ -67,7 +129,5 @@ pub fn deal(
 
   tests.truncate(real.size)
   real.truncate(page_size - tests.size)
-  var page = tests + real
-  rng.shuffle(edit page)
-  page
+  Hand { tests, real }
 }

@@ -61,6 +61,35 @@ fn show(state: State, labeling: Labeling, page: Page) -> Response {
 }
 
 fn choose_items(state: State, labeling: Labeling, now: Moment, edit rng: Rng) -> List<Int> {
+  claim if succeeds { result.size <= 10 and result.all_distinct(number => number) }
+  claim if succeeds {
+    every number in result { 0 <= number < state.items.count_under(labeling.id) }
+  }
+
+  claim if succeeds {
+    every number in result {
+      if state.items.row((labeling.id, number)) is some(item) {
+        every vote in item.votes { vote.labeler != labeling.member }
+      }
+    }
+  }
+
+  // A real item is given only while it needs votes and nobody holds it. And one that does is never
+  // left off a page that has room for it.
+  claim if succeeds {
+    every number in 0..state.items.count_under(labeling.id) {
+      if state.items.row((labeling.id, number)) is some(item)
+          and item.answer is none
+          and not item.has_vote_by(labeling.member) {
+        if state.panel(labeling.id, labeling.project).judge(item.votes) returns verdict {
+          is_wanted =
+            verdict.status is :needs_votes and not is_on_hold(state, labeling.id, number, now)
+          if result.has(number) { is_wanted } else { not is_wanted or result.size == 10 }
+        }
+      }
+    }
+  }
+
   (id, terms, labeler) = (labeling.id, labeling.project.terms, labeling.labeler)
   item_count = state.items.count_under(id)
   test_count = state.items.count_by(it => it.tests, id)
@@ -99,9 +128,35 @@ fn use_for(member: Str, item: Item, is_held: Bool, panel: Panel) -> Use {
   if not is_held and panel.judge(item.votes).status is :needs_votes { :real } else { :neither }
 }
 
+spec fn is_on_hold(state: State, project_id: Str, number: Int, now: Moment) -> Bool {
+  any member: Text {
+    state.labelers.row((project_id, member)) is some(labeler)
+      and labeler.is_active
+      and labeler.page is some(page)
+      and now < page.held_until
+      and page.numbers.has(number)
+  }
+}
+
 fn held_items(state: State, project_id: Str, now: Moment) -> Set<Int> {
+  claim every number: Int {
+    result.has(number) == is_on_hold(state, project_id, number, now)
+  }
+
   var held = Set<Int>()
   for row in state.labelers.all().under(project_id) {
+    invariant every number in held { is_on_hold(state, project_id, number, now) }
+    invariant every member: Text {
+      if state.labelers.row((project_id, member)) is some(labeler)
+          and not _rest.rows_left().has((project_id, member))
+          and labeler.is_active
+          and labeler.page is some(page)
+          and now < page.held_until {
+        every number in page.numbers { held.has(number) }
+      }
+    }
+
+    prove state.labelers.row((project_id, row.key().1)) == some(row.value())
     labeler = row.value()
     if labeler.is_active and labeler.page is some(page) and now < page.held_until {
       held.extend(page.numbers)
