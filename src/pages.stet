@@ -9,8 +9,8 @@ import ./access { Labeling }
 import ./dealing { Unseen, Use }
 import ./item { Item }
 import ./panel { Panel, Vote }
-import ./state { database, Page, State }
-import ./terms { Categories, Name }
+import ./state { database, is_scored, Page, Project, Opinion, State }
+import ./terms { Categories, Category, Name }
 
 // How long a page's items are kept from other labelers, so that two aren't asked where one would
 // do.
@@ -181,29 +181,72 @@ fn answer_page(
   database.write(request, caller, (state, tx) => {
     labeling = access.as_labeler(state, tx.user_id, id)
     page = current_page(labeling, page_id)
-    if sent.labels.size != page.numbers.size {
-      fail error.with_field(error.bad_request("must have one label for each text"), "labels")
-    }
-
-    var labeler = copy labeling.labeler
-    for position, number in page.numbers {
-      said = labeling.project.category(sent.labels[position], "labels[{position}]")
-      var item = state.item(labeling.id, number)
-
-      // allow(slow-guard): this check for a second vote is wanted, and reads at most 200 votes.
-      item.add_vote(Vote { labeler: labeling.member, said })
-      match item.answer {
-        some(truth) => labeler.card.record(truth, said)
-        none => labeler.real_votes += 1
-      }
-
-      state.items.put((labeling.id, number), item)
-    }
-
-    labeler.page = none
-    state.labelers.put(labeling.key(), labeler)
+    save_votes(edit state, labeling, page, categories_said(labeling.project, page, sent))
     http.empty(204)
   })
+}
+
+fn categories_said(project: Project, page: Page, sent: Answers) -> List<Category> {
+  claim succeeds
+    == (sent.labels.size == page.numbers.size
+      and sent.labels.all(label => project.categories.has(label)))
+  claim if succeeds {
+    result.size == page.numbers.size
+      and every position, said in result { project.categories.get(said) == sent.labels[position] }
+  }
+
+  if sent.labels.size != page.numbers.size {
+    fail error.with_field(error.bad_request("must have one label for each text"), "labels")
+  }
+
+  var said = List<Category>()
+  for position, label in sent.labels { said.push(project.category(label, "labels[{position}]")) }
+
+  said
+}
+
+fn save_votes(edit state: State, labeling: Labeling, page: Page, labels: [Category]) fails nothing {
+  require labels.size == page.numbers.size
+
+  // Each label is saved as this labeler's vote on the text that it was sent for.
+  claim every position, number in page.numbers {
+    state.opinion(labeling.id, number, labeling.member).said == labels[position]
+  }
+
+  claim state.labelers.row(labeling.key()) is some(now)
+    and is_scored(
+      labeling.labeler,
+      now,
+      page.numbers.map(number => state.opinion(labeling.id, number, labeling.member)),
+    )
+
+  var labeler = copy labeling.labeler
+  spec var opinions = List<Opinion>()
+  for position, number in page.numbers {
+    invariant opinions.size == position and is_scored(labeling.labeler, labeler, opinions)
+    invariant every i in 0..position {
+      state.opinion(labeling.id, page.numbers[i], labeling.member) == opinions[i]
+        and opinions[i].said == labels[i]
+    }
+
+    said = labels[position]
+    var item = state.item(labeling.id, number)
+
+    // allow(slow-guard): this check for a second vote is wanted, and reads at most 200 votes.
+    item.add_vote(Vote { labeler: labeling.member, said })
+    match item.answer {
+      some(truth) => labeler.card.record(truth, said)
+      none => labeler.real_votes += 1
+    }
+
+    spec opinions = opinions + [Opinion { answer: item.answer, said }]
+    state.items.put((labeling.id, number), item)
+  }
+
+  prove opinions == page.numbers.map(number => state.opinion(labeling.id, number, labeling.member))
+
+  labeler.page = none
+  state.labelers.put(labeling.key(), labeler)
 }
 
 fn current_page(labeling: Labeling, page_id: Str) -> Page {

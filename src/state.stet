@@ -11,6 +11,7 @@ pub data Project { manager: Text, name: Name, categories: Categories, terms: Ter
 
 // Looks up a category that a client named in `field`, and fails with 400 if there's none.
 pub fn Project.category(self, name: Str, field: Str) -> Category {
+  claim succeeds == @categories.any(category => category == name)
   claim if succeeds { @categories[result] == name }
 
   @categories.find_where(category => category == name)
@@ -116,6 +117,32 @@ fn State.is_manager(self, user_id: Str, project_id: Str) -> Bool {
   @projects.get(project_id) is some(project) and project.manager == user_id
 }
 
+// What a labeler said of one item, and its answer if it's a test.
+pub data Opinion { answer: Category?, said: Category? }
+
+pub fn State.opinion(self, project_id: Str, number: Int, member: Str) -> Opinion {
+  item = @items.get((project_id, number)) else return Opinion { answer: none, said: none }
+  Opinion {
+    answer: item.answer,
+    said: item.votes.first_where(vote => vote.labeler == member)?.said,
+  }
+}
+
+// Whether `now` is `was` with just these opinions added. This doesn't call `Scorecard.record`, or a
+// slip there would be in the rule too.
+pub fn is_scored(was: Labeler, now: Labeler, opinions: [Opinion]) -> Bool {
+  size = was.card.counts.size
+  now.real_votes == was.real_votes + opinions.count(opinion => opinion.answer is none)
+    and now.card.counts.size == size
+    and every truth in 0..size {
+      every said in 0..size {
+        now.card.counts[truth][said]
+          == was.card.counts[truth][said]
+            + opinions.count(opinion => opinion.answer == truth and opinion.said == said)
+      }
+    }
+}
+
 pub State is saved_state.Stored {
   keeps_members = true
 
@@ -185,5 +212,61 @@ pub State is saved_state.Stored {
       votes_are_only_added,
     )
     proved require kept_votes_are_only_added
+
+    // The next four rules together make each scorecard the tally of its labeler's votes on tests.
+    pages_are_new_work = labelers.all_changes(before.labelers, ((id, member), was, now) => {
+      some(page) = now?.page else return true
+      was?.page == page
+        or (page.numbers.all(number => page.numbers.count(other => other == number) == 1)
+          and page.numbers.all(number => after.opinion(id, number, member).said is none))
+    })
+
+    kept_pages_are_new_work = tx.keeps_rule(
+      "a new page has nothing twice, and nothing that its labeler has voted on",
+      pages_are_new_work,
+    )
+    proved require kept_pages_are_new_work
+
+    votes_end_a_page = items.all_changes(before.items, ((id, number), was, now) => {
+      was is none
+        or was?.votes == now?.votes
+        or (before.labelers.get((id, tx.user_id))?.page is some(page)
+          and page.numbers.has(number)
+          and labelers.get((id, tx.user_id))?.page != page)
+    })
+
+    kept_votes_end_a_page = tx.keeps_rule(
+      "a vote is for an item on its labeler's page, and ends that page",
+      votes_end_a_page,
+    )
+    proved require kept_votes_end_a_page
+
+    pages_are_scored = labelers.all_changes(before.labelers, ((id, member), was, now) => {
+      (some(old_labeler), some(labeler)) = (was, now) else return true
+      if old_labeler.page is some(page) and labeler.page != page {
+        opinions = page.numbers.map(number => after.opinion(id, number, member))
+        opinions.all(opinion => opinion.said is not none)
+          and is_scored(old_labeler, labeler, opinions)
+      } else {
+        labeler.card == old_labeler.card and labeler.real_votes == old_labeler.real_votes
+      }
+    })
+
+    kept_pages_are_scored = tx.keeps_rule(
+      "a page ends only when it's all answered, and just those votes are scored",
+      pages_are_scored,
+    )
+    proved require kept_pages_are_scored
+
+    labelers_start_blank = labelers.all_changes(before.labelers, ((id, _), was, now) => {
+      (none, some(labeler)) = (was, now) else return true
+      labeler.card.answered == 0
+        and labeler.real_votes == 0
+        and labeler.card.counts.size == projects.get(id)?.categories.size
+    })
+
+    kept_labelers_start_blank =
+      tx.keeps_rule("a new labeler has a blank scorecard", labelers_start_blank)
+    proved require kept_labelers_start_blank
   }
 }

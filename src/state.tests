@@ -2,26 +2,77 @@
 // would notice if a rule were weakened or removed.
 import ./panel { Vote }
 
-// Ann manages the project "p", which has one item, and Bo labels for it.
+// Ann manages the project "p". Bo labels for it, and his page has two of its three items: a real
+// one, and a test whose answer is 1.
 fn example() -> State {
   var state = State {}
   project = Project { manager: "ann", name: "Pets", categories: ["cat", "dog"], terms: Terms {} }
   state.projects.insert("p", project)
-  state.labelers.insert(("p", "bo"), Labeler { name: "bo", card: Scorecard(2) })
-  state.texts.insert(("p", 0), "purrs")
-  state.items.insert(("p", 0), Item(none))
+  state.labelers.insert(("p", "bo"), Labeler {
+    name: "bo",
+    card: Scorecard(2),
+    page: page_of([0, 1]),
+  })
+
+  add_item(edit state, 0, none)
+  add_item(edit state, 1, 1)
+  add_item(edit state, 2, none)
   state
 }
 
-fn is_allowed(user_id: Str, make_edit: fn(edit State)) -> Bool {
-  is_allowed_from(example(), user_id, make_edit)
+fn page_of(numbers: [Int]) -> Page { Page { id: "page", numbers, held_until: Moment.epoch() } }
+
+fn add_item(edit state: State, number: Int, answer: Category?) {
+  state.texts.insert(("p", number), "text {number}")
+  state.items.insert(("p", number), Item(answer))
 }
 
-fn is_allowed_from(before: State, user_id: Str, make_edit: fn(edit State)) -> Bool {
+fn is_allowed(user_id: Str, make_edit: fn(edit State)) -> Bool {
+  broken_rule(example(), user_id, make_edit) is none
+}
+
+// The rules overlap, so this asks which one refused. Otherwise one could be lost behind another.
+fn breaks(rule: Str, user_id: Str, make_edit: fn(edit State)) -> Bool {
+  breaks_from(example(), rule, user_id, make_edit)
+}
+
+fn breaks_from(before: State, rule: Str, user_id: Str, make_edit: fn(edit State)) -> Bool {
+  broken_rule(before, user_id, make_edit) is some(name) and name.starts_with(rule)
+}
+
+fn broken_rule(before: State, user_id: Str, make_edit: fn(edit State)) -> Text? {
   var after = copy before, tx = saved_state.fake_tx(user_id, Moment.epoch())
   make_edit(edit after)
   saved_state.run_rules(before, after, edit tx)
-  tx.broken_rule is none
+  tx.broken_rule.map(name => "{name}")
+}
+
+fn change_bo(edit state: State, change: fn(edit Labeler)) {
+  expect state.labelers.update(("p", "bo"), change)
+}
+
+fn vote_as(edit state: State, labeler: Str, number: Int, said: Category = 0) {
+  expect state.items.update(("p", number), item => item.add_vote(Vote { labeler, said }))
+}
+
+// Bo says 0 of both texts and ends his page, and `score` is all that's done to his scores.
+fn answer_with(edit state: State, score: fn(edit Labeler)) {
+  for number in [0, 1] { vote_as(edit state, "bo", number) }
+  change_bo(edit state, bo => {
+    bo.page = none
+    score(edit bo)
+  })
+}
+
+fn score_fairly(edit bo: Labeler) {
+  bo.card.record(1, 0)
+  bo.real_votes += 1
+}
+
+fn answered() -> State {
+  var state = example()
+  answer_with(edit state, score_fairly)
+  state
 }
 
 test "a project never changes" {
@@ -30,10 +81,6 @@ test "a project never changes" {
   expect not is_allowed("ann", state => {
     _ = state.projects.update("p", project => { project.terms.accuracy_floor = 0 })
   })
-}
-
-fn change_bo(edit state: State, change: fn(edit Labeler)) {
-  expect state.labelers.update(("p", "bo"), change)
 }
 
 test "only the manager adds or removes a labeler" {
@@ -45,36 +92,31 @@ test "only the manager adds or removes a labeler" {
 }
 
 test "only a labeler's own answers change their scorecard" {
-  expect is_allowed("bo", state => change_bo(edit state, bo => bo.card.record(0, 1)))
-  expect not is_allowed("ann", state => change_bo(edit state, bo => bo.card.record(0, 1)))
+  rule = "only a labeler's own answers"
+  expect is_allowed("bo", state => answer_with(edit state, score_fairly))
+  expect breaks(rule, "ann", state => change_bo(edit state, bo => bo.card.record(0, 1)))
   expect not is_allowed("ann", state => state.labelers.remove(("p", "bo")))
 }
 
 test "only the manager adds a text or an item, and then it stays as it is" {
-  expect is_allowed("ann", state => state.texts.insert(("p", 1), "barks"))
-  expect not is_allowed("bo", state => state.texts.insert(("p", 1), "barks"))
-  expect not is_allowed("ann", state => state.texts.put(("p", 0), "barks"))
-  expect is_allowed("ann", state => state.items.insert(("p", 1), Item(1)))
-  expect not is_allowed("bo", state => state.items.insert(("p", 1), Item(1)))
-  expect not is_allowed("ann", state => state.items.put(("p", 0), Item(1)))
-  expect not is_allowed("ann", state => state.items.remove(("p", 0)))
-}
-
-fn vote_as(edit state: State, labeler: Str, said: Category = 0) {
-  var item = Item(none)
-  item.add_vote(Vote { labeler, said })
-  state.items.put(("p", 0), item)
+  (text_rule, item_rule) = ("only the manager adds a text", "only the manager adds an item")
+  expect is_allowed("ann", state => add_item(edit state, 3, 1))
+  expect breaks(text_rule, "bo", state => state.texts.insert(("p", 3), "barks"))
+  expect breaks(text_rule, "ann", state => state.texts.put(("p", 0), "barks"))
+  expect breaks(item_rule, "bo", state => state.items.insert(("p", 3), Item(1)))
+  expect breaks(item_rule, "ann", state => state.items.put(("p", 0), Item(1)))
+  expect breaks(item_rule, "ann", state => state.items.remove(("p", 0)))
 }
 
 test "a vote is added only by its own labeler, and never changes" {
-  expect is_allowed("bo", state => vote_as(edit state, "bo"))
-  expect not is_allowed("bo", state => vote_as(edit state, "cy"))
-  expect not is_allowed("ann", state => vote_as(edit state, "ann"))
-
-  var voted = example()
-  vote_as(edit voted, "bo")
-  expect not is_allowed_from(voted, "bo", state => vote_as(edit state, "bo", said: 1))
-  expect not is_allowed_from(voted, "bo", state => state.items.put(("p", 0), Item(none)))
+  rule = "a vote is added only"
+  expect breaks(rule, "bo", state => vote_as(edit state, "cy", 0))
+  expect breaks(rule, "ann", state => vote_as(edit state, "ann", 0))
+  expect breaks_from(answered(), rule, "bo", state => state.items.put(("p", 0), Item(none)))
+  expect breaks_from(answered(), rule, "bo", state => {
+    state.items.put(("p", 0), Item(none))
+    vote_as(edit state, "bo", 0, said: 1)
+  })
 }
 
 test "someone who is removed or below the floor can't vote, or mend their scorecard" {
@@ -85,10 +127,84 @@ test "someone who is removed or below the floor can't vote, or mend their scorec
     change_bo(edit stopped, bo => for _ in 0..4 { bo.card.record(0, 1) })
   }
 
-  expect not is_allowed_from(stopped, "bo", state => vote_as(edit state, "bo"))
-  expect not is_allowed_from(
-    stopped,
-    "bo",
-    state => change_bo(edit state, bo => bo.card.record(0, 0)),
-  )
+  expect breaks_from(stopped, "a vote is added only", "bo", state => vote_as(edit state, "bo", 0))
+  expect breaks_from(stopped, "only a labeler's own answers", "bo", state => {
+    answer_with(edit state, score_fairly)
+  })
+}
+
+fn give_page(edit state: State, numbers: [Int]) {
+  change_bo(edit state, bo => { bo.page = page_of(numbers) })
+}
+
+test "a new page has nothing twice, and nothing that its labeler has voted on" {
+  rule = "a new page"
+  expect broken_rule(answered(), "bo", state => give_page(edit state, [2])) is none
+  expect breaks_from(answered(), rule, "bo", state => give_page(edit state, [2, 2]))
+  expect breaks_from(answered(), rule, "bo", state => give_page(edit state, [2, 1]))
+}
+
+test "a vote is for an item on its labeler's page, and ends that page" {
+  rule = "a vote is for an item"
+  expect breaks(rule, "bo", state => vote_as(edit state, "bo", 1))
+  expect breaks_from(answered(), rule, "bo", state => vote_as(edit state, "bo", 2))
+  expect breaks(rule, "bo", state => {
+    answer_with(edit state, score_fairly)
+    vote_as(edit state, "bo", 2)
+  })
+}
+
+test "a page can't be dropped, swapped or answered in part" {
+  rule = "a page ends only"
+  expect breaks(rule, "bo", state => change_bo(edit state, bo => { bo.page = none }))
+  expect breaks(rule, "bo", state => give_page(edit state, [0, 2]))
+  expect breaks(rule, "bo", state => {
+    vote_as(edit state, "bo", 0)
+    change_bo(edit state, bo => {
+      bo.page = none
+      bo.real_votes += 1
+    })
+  })
+}
+
+test "a labeler's scores change by just their votes" {
+  rule = "a page ends only"
+  expect breaks(rule, "bo", state => change_bo(edit state, bo => bo.card.record(0, 0)))
+  expect breaks(rule, "bo", state => change_bo(edit state, bo => { bo.real_votes += 1 }))
+  expect breaks_from(answered(), rule, "bo", state => {
+    change_bo(edit state, bo => { bo.card = Scorecard(2) })
+  })
+
+  // Each of these is a truth and what was said, and only (1, 0) happened.
+  wrong_scores: List<List<(Category, Category)>> = [
+    [],
+    [(1, 1)],
+    [(0, 1)],
+    [(1, 0), (1, 0)],
+    [(1, 0), (0, 0)],
+  ]
+  for scores in wrong_scores {
+    expect breaks(rule, "bo", state => answer_with(edit state, bo => {
+      for (truth, said) in scores { bo.card.record(truth, said) }
+      bo.real_votes += 1
+    }))
+  }
+
+  for real_votes in [0, 2] {
+    expect breaks(rule, "bo", state => answer_with(edit state, bo => {
+      bo.card.record(1, 0)
+      bo.real_votes = real_votes
+    }))
+  }
+}
+
+test "a new labeler has a blank scorecard" {
+  var cy = Labeler { name: "cy", card: Scorecard(2) }
+  match each(0..3) {
+    0 => cy.card.record(0, 0)
+    1 => cy.card = Scorecard(3)
+    else => cy.real_votes = 1
+  }
+
+  expect breaks("a new labeler", "ann", state => state.labelers.insert(("p", "cy"), cy))
 }
