@@ -156,6 +156,15 @@ pub State is saved_state.Stored {
       tx.keeps_rule("a project's manager, categories and terms never change", projects_are_fixed)
     proved require kept_projects_are_fixed
 
+    creator_manages = projects.all_new_values(
+      before.projects,
+      project => project.manager,
+      manager => manager == tx.user_id,
+    )
+    kept_creator_manages =
+      tx.keeps_rule("a project's manager is whoever created it", creator_manages)
+    proved require kept_creator_manages
+
     manager_picks_labelers = labelers.all_changes(before.labelers, ((id, _), was, now) => {
       was?.is_active == now?.is_active or before.is_manager(tx.user_id, id)
     })
@@ -163,6 +172,15 @@ pub State is saved_state.Stored {
     kept_manager_picks_labelers =
       tx.keeps_rule("only the manager adds or removes a labeler", manager_picks_labelers)
     proved require kept_manager_picks_labelers
+
+    // They know which items are tests.
+    manager_is_no_labeler = labelers.all_changes(before.labelers, ((id, member), was, _) => {
+      was is not none or not after.is_manager(member, id)
+    })
+
+    kept_manager_is_no_labeler =
+      tx.keeps_rule("a manager can't be their own labeler", manager_is_no_labeler)
+    proved require kept_manager_is_no_labeler
 
     // So once someone is below the floor, they stay there.
     scorecards_are_kept = labelers.all_changes(before.labelers, ((id, member), was, now) => {
@@ -196,6 +214,15 @@ pub State is saved_state.Stored {
       manager_adds_items,
     )
     proved require kept_manager_adds_items
+
+    // Pages are dealt by number, so an item past a gap would never be given out.
+    items_have_no_gaps = items.all_changes(before.items, ((id, number), was, _) => {
+      was is not none or (0 <= number < items.count_under(id) and texts.has((id, number)))
+    })
+
+    kept_items_have_no_gaps =
+      tx.keeps_rule("a new item has a text, and leaves no gap in the numbers", items_have_no_gaps)
+    proved require kept_items_have_no_gaps
 
     votes_are_only_added = items.all_changes(before.items, ((id, _), was, now) => {
       some(old_item) = was else return true

@@ -83,6 +83,17 @@ test "a project never changes" {
   })
 }
 
+test "a project's manager is whoever created it" {
+  project = Project { manager: "cy", name: "Birds", categories: ["owl", "jay"], terms: Terms {} }
+  expect is_allowed("cy", state => state.projects.insert("q", project))
+  expect breaks("a project's manager is", "bo", state => state.projects.insert("q", project))
+}
+
+test "a manager can't be their own labeler" {
+  ann = Labeler { name: "ann", card: Scorecard(2) }
+  expect breaks("a manager can't", "ann", state => state.labelers.insert(("p", "ann"), ann))
+}
+
 test "only the manager adds or removes a labeler" {
   cy = Labeler { name: "cy", card: Scorecard(2) }
   expect is_allowed("ann", state => state.labelers.insert(("p", "cy"), cy))
@@ -105,7 +116,18 @@ test "only the manager adds a text or an item, and then it stays as it is" {
   expect breaks(text_rule, "ann", state => state.texts.put(("p", 0), "barks"))
   expect breaks(item_rule, "bo", state => state.items.insert(("p", 3), Item(1)))
   expect breaks(item_rule, "ann", state => state.items.put(("p", 0), Item(1)))
+  expect breaks(item_rule, "ann", state => {
+    add_item(edit state, 3, none)
+    vote_as(edit state, "bo", 3)
+  })
+
   expect breaks(item_rule, "ann", state => state.items.remove(("p", 0)))
+}
+
+test "a new item has a text, and leaves no gap in the numbers" {
+  rule = "a new item has"
+  expect breaks(rule, "ann", state => state.items.insert(("p", 3), Item(none)))
+  expect breaks(rule, "ann", state => add_item(edit state, each(-1, 4), none))
 }
 
 test "a vote is added only by its own labeler, and never changes" {
