@@ -63,6 +63,8 @@ pub fn take_page(labeler: TestClient, project: Str) -> Given? {
 
 pub fn truth(text: Str) -> Text { text.cut(' ').0 }
 
+pub fn is_test(text: Str) -> Bool { text.contains(" test ") }
+
 pub fn mistake(text: Str) -> Text {
   if truth(text) == "cat" { "dog" } else { "cat" }
 }

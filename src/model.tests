@@ -4,17 +4,17 @@ import json { Json }
 import random
 import server/scenarios { kill, start, wait }
 import ./clients {
-  Given, answer, hire, mistake, new_project, sign_up, take_page, truth, upload, with_server,
+  Given, answer, hire, is_test, mistake, new_project, sign_up, take_page, truth, upload,
+  with_server,
 }
 import ./exact { Ballot, TestAnswer }
 
 const terms = `{"min_confidence":80,"vote_limit":2,"accuracy_floor":60,"trial_tests":4}`
 const categories: List<Text> = ["cat", "dog", "fox"]
 const item_count = 14
+const test_count = 9
 
 data Said { who: Int, text: Text, label: Text }
-
-fn is_test(text: Str) -> Bool { text.contains(" test ") }
 
 fn tests_of(history: [Said], who: Int) -> List<Said> {
   history.filter(said => said.who == who and is_test(said.text))
@@ -113,6 +113,19 @@ fn Model.may_be_given(self, who: Int, text: Str) -> Bool {
   is_test(text) or (not is_held and status(@history, text) == "needs_votes")
 }
 
+// The fewest and the most tests that this labeler's next page may have.
+fn Model.tests_due(self, who: Int, on_offer: Int) -> (Int, Int) {
+  answered = tests_of(@history, who).size
+  if answered < 4 {
+    return (min(4 - answered, on_offer), min(4 - answered, on_offer))
+  }
+
+  left = test_count - answered
+  real_left = item_count - @history.count(said => said.who == who and not is_test(said.text))
+  if left == 0 { return (0, 0) }
+  if left > answered or left >= real_left.ceil_div(9) { (1, 1) } else { (0, 1) }
+}
+
 fn Model.ask(edit self, who: Int, labeler: scenarios.TestClient, project: Str) -> Given? {
   if is_dropped(@history, who) {
     expect labeler.post("{project}/pages", "").status() == 403
@@ -130,7 +143,8 @@ fn Model.ask(edit self, who: Int, labeler: scenarios.TestClient, project: Str) -
   expect (given is none) == (on_offer == 0)
   page = try given
   expect page.texts.all(text => @may_be_given(who, text))
-  expect page.texts.size == min(10, on_offer + page.texts.count(text => is_test(text)))
+  (tests, (fewest, most)) = (page.texts.count(text => is_test(text)), @tests_due(who, on_offer))
+  expect fewest <= tests <= most and page.texts.size == min(10, on_offer + tests)
   @pages[who] = page
   @holders.add(who)
   page
@@ -140,7 +154,7 @@ fn expect_agreement(steps: [Step]) {
   with_server(() => {
     ann = sign_up("ann")
     project = new_project(ann, terms)
-    upload(ann, project, items: item_count, tests: 9)
+    upload(ann, project, items: item_count, tests: test_count)
     team = ["bo", "cy", "di"].map(name => hire(ann, project, name))
     var model = Model {}
     for step in steps {

@@ -3,7 +3,7 @@ import tasks
 import server/scenarios { wait }
 import server/two_worlds
 import ./clients {
-  answer, hire, mistake, new_project, sign_up, take_page, truth, upload, with_server, work,
+  answer, hire, is_test, mistake, new_project, sign_up, take_page, truth, upload, with_server, work,
   work_once,
 }
 
@@ -124,6 +124,75 @@ test "a labeler below the floor gets no more work, even if they're added again" 
     expect ann.put("{project}/labelers/bo", "").status() == 204
     expect bo.post("{project}/pages", "").text_at("error") == "below_floor"
     expect ann.get("{project}/labelers").text_at("labelers.0.standing") == "below_floor"
+  })
+}
+
+type Stream = List<List<Text>>
+
+// Returns the pages that each labeler is sent, when they do all of the work. They call everything a
+// cat, which convinces nobody, so every item stays on offer to them all.
+fn streams(labelers: Size, items: Size, tests: Size, trial_tests: Size) -> List<Stream> {
+  ann = sign_up("ann")
+  terms = json.object().put("min_confidence", 99).put("vote_limit", 15).put("accuracy_floor", 0)
+  project = new_project(ann, terms.put("trial_tests", trial_tests).finish())
+  upload(ann, project, items, tests)
+  List.filled_by(labelers, i => {
+    labeler = hire(ann, project, "labeler{i}")
+    var pages = List<List<Text>>()
+    loop {
+      texts = work_once(labeler, project, _ => "cat")
+      if texts.is_empty() { break }
+      pages.push(texts)
+    }
+
+    pages
+  })
+}
+
+fn count_tests(page: [Text]) -> Int { page.count(text => is_test(text)) }
+
+// The tests are uploaded last, so a page that followed the items' numbers or their kinds would show
+// here. Each range is five standard deviations either way.
+test "in what labelers are sent, tests are in every position alike, and don't stick together" {
+  set_time_limit(120s)
+  with_server(() => {
+    pages = streams(labelers: 12, items: 500, tests: 200, trial_tests: 50).flat_map(it => it)
+    on_trial = pages.filter(page => count_tests(page) == 5)
+    trusted = pages.filter(page => count_tests(page) == 1)
+    expect on_trial.size == 120 and trusted.size == 600 and pages.all(page => page.size == 10)
+    for position in 0..10 {
+      expect 33 <= on_trial.count(page => is_test(page[position])) <= 87
+      expect 24 <= trusted.count(page => is_test(page[position])) <= 96
+    }
+
+    // By chance, 4 of a page's 9 pairs of neighbors are of the same kind.
+    var alike = 0
+    for page in on_trial {
+      for position in 1..10 {
+        if is_test(page[position - 1]) == is_test(page[position]) { alike += 1 }
+      }
+    }
+
+    expect 398 <= alike <= 562
+  })
+}
+
+test "a trusted labeler is tested as often at the end of the work as in the middle" {
+  set_time_limit(120s)
+  with_server(() => {
+    var by_third = [0; 3]
+    for stream in streams(labelers: 8, items: 700, tests: 40, trial_tests: 10) {
+      tests = stream.map(page => count_tests(page))
+      expect tests[..2] == [5, 5] and tests[2..12].all(count => count == 1)
+
+      // The other 20 are spread over some 60 pages. At most one is left when the work runs out.
+      rest = tests[12..]
+      expect rest.all(count => count <= 1) and rest.sum() >= 19
+      for at, count in rest { by_third[3 * at / rest.size] += count }
+    }
+
+    // Five standard deviations either way.
+    expect by_third.all(count => 26 <= count <= 82)
   })
 }
 
