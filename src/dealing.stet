@@ -64,7 +64,15 @@ pub fn deal(
 
   hand = draw(item_count, test_count, edit rng, use_of)
   prove (hand.tests + hand.real).all_distinct(n => n)
-  var page = hand.tests + hand.real
+  mix(hand.tests + hand.real, edit rng)
+}
+
+// The sort forgets which items were drawn as tests. So the order comes from the random numbers
+// alone, which can be tested exactly and proved, and not just be alike on average.
+fn mix(numbers: [Int], edit rng: Rng) -> List<Int> {
+  claim is_permutation(result, numbers)
+
+  var page = numbers.sorted()
   rng.shuffle(edit page)
   page
 }

@@ -212,6 +212,43 @@ test "a labeler who stays above the floor can't tell whether they got a test rig
   })
 }
 
+// An upload in which the texts at `tests` have an answer.
+fn six_texts(tests: [Int]) -> Text {
+  items = List.filled_by(6, i => {
+    item = json.object().put("text", "text {i}")
+    if tests.has(i) { item.put("answer", "dog").finish() } else { item.finish() }
+  })
+
+  `{"items":[` + items.join(",") + "]}"
+}
+
+// In a larger project, the two worlds would deal different texts. Here one page holds them all.
+test "labelers are sent the same bytes, whichever of the texts are the tests" {
+  set_time_limit(120s)
+  others = each([3, 4, 5], [0, 2, 4])
+  two_worlds.run(with_server, worlds => {
+    ann = sign_up("ann")
+    project = new_project(ann, `{"trial_tests":3,"accuracy_floor":0,"min_confidence":99}`)
+    (bo, cy) = (hire(ann, project, "bo"), hire(ann, project, "cy"))
+    _ = worlds.secretly_either(
+      owner: ann,
+      outsiders: [bo, cy],
+      () => ann.post("{project}/items", six_texts([0, 1, 2])),
+      () => ann.post("{project}/items", six_texts(others)),
+    )
+
+    // A refusal could give a test away too, so Bo tries a bad label on each text in turn.
+    page = take_page(bo, project) else panic("there's work")
+    for spoiled in page.texts {
+      expect answer(bo, project, page, text => if text == spoiled { "cow" } else { "cat" }).status()
+        == 400
+    }
+
+    expect work(bo, project, text => if text < "text 3" { "dog" } else { "cat" }).size == 6
+    expect take_page(cy, project)?.texts.size == 6
+  })
+}
+
 // This runs many times, with a crash, a power loss or a disk fault at each write in turn.
 test "whatever fails, an accepted page is kept, and a retry doesn't count it twice" {
   with_server(() => {
