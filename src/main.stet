@@ -14,6 +14,7 @@ import ./labelers
 import ./pages
 import ./projects
 import ./results
+import ./secrecy
 import ./state { database }
 import ./uploads
 

@@ -37,17 +37,27 @@ fn next_page(caller: SignedIn<Text>, request: Request, id: Str) -> Response {
   }
 
   database.write(request, caller, (state, tx) => {
-    labeling = access.as_labeler(state, tx.user_id, id)
-    if labeling.labeler.page is some(page) { return show(state, labeling, page) }
-
-    var rng = random.new(Random.below(Int.max_value()))
-    numbers = choose_items(state, labeling, tx.now, edit rng)
-    if numbers.is_empty() { return http.empty(204) }
-
-    page = Page { id: tx.new_id(), numbers, held_until: tx.now + hold_time }
-    _ = state.labelers.update(labeling.key(), labeler => { labeler.page = page })
-    show(state, labeling, page)
+    fresh = Fresh { page_id: tx.new_id(), seed: Random.below(Int.max_value()), now: tx.now }
+    give_page(edit state, tx.user_id, id, fresh)
   })
+}
+
+// What a new page needs from outside the stored data.
+pub data Fresh { page_id: Text, seed: Int, now: Moment }
+
+// secrecy.stet proves what this and `take_answers` give away, so put new logic in them, and not in
+// their handlers.
+pub fn give_page(edit state: State, user_id: Str, id: Str, fresh: Fresh) -> Response {
+  labeling = access.as_labeler(state, user_id, id)
+  if labeling.labeler.page is some(page) { return show(state, labeling, page) }
+
+  var rng = random.new(fresh.seed)
+  numbers = choose_items(state, labeling, fresh.now, edit rng)
+  if numbers.is_empty() { return http.empty(204) }
+
+  page = Page { id: fresh.page_id, numbers, held_until: fresh.now + hold_time }
+  _ = state.labelers.update(labeling.key(), labeler => { labeler.page = page })
+  show(state, labeling, page)
 }
 
 fn has_work(state: State, labeling: Labeling, now: Moment) -> Bool {
@@ -61,6 +71,8 @@ fn show(state: State, labeling: Labeling, page: Page) -> Response {
 }
 
 fn choose_items(state: State, labeling: Labeling, now: Moment, edit rng: Rng) -> List<Int> {
+  claim fails
+    == (state.items.count_by(it => it.tests, labeling.id) < labeling.project.terms.trial_tests)
   claim if succeeds { result.size <= 10 and result.all_distinct(number => number) }
   claim if succeeds {
     every number in result { 0 <= number < state.items.count_under(labeling.id) }
@@ -167,7 +179,7 @@ fn held_items(state: State, project_id: Str, now: Moment) -> Set<Int> {
 }
 
 // One for each of the page's texts, in the same order.
-data Answers is Json { labels: List<Name> }
+pub data Answers is Json { labels: List<Name> }
 
 // The reply is the same whether the tests were right or wrong, and whether the votes were still
 // needed. A late vote is kept too, or its labeler could be given the item again.
@@ -178,12 +190,41 @@ fn answer_page(
   page_id: Str,
   sent: Answers,
 ) -> Response {
-  database.write(request, caller, (state, tx) => {
-    labeling = access.as_labeler(state, tx.user_id, id)
-    page = current_page(labeling, page_id)
-    save_votes(edit state, labeling, page, categories_said(labeling.project, page, sent))
-    http.empty(204)
-  })
+  database.write(
+    request,
+    caller,
+    (state, tx) => take_answers(edit state, tx.user_id, id, page_id, sent),
+  )
+}
+
+pub fn take_answers(
+  edit state: State,
+  user_id: Str,
+  id: Str,
+  page_id: Str,
+  sent: Answers,
+) -> Response {
+  // Whole answers to a labeler's own page are always accepted, and each is saved as it was sent.
+  claim succeeds
+    == ((old state).may_vote(user_id, id)
+      and (old state).projects.row(id) is some(project)
+      and (old state).labelers.row((id, user_id))?.page is some(page)
+      and page.id == page_id
+      and sent.labels.size == page.numbers.size
+      and sent.labels.all(label => project.categories.has(label)))
+  claim if succeeds
+      and state.projects.row(id) is some(project)
+      and (old state).labelers.row((id, user_id))?.page is some(page) {
+    every position, number in page.numbers {
+      state.opinion(id, number, user_id).said is some(said)
+        and project.categories.get(said) == sent.labels[position]
+    }
+  }
+
+  labeling = access.as_labeler(state, user_id, id)
+  page = current_page(labeling, page_id)
+  save_votes(edit state, labeling, page, categories_said(labeling.project, page, sent))
+  http.empty(204)
 }
 
 fn categories_said(project: Project, page: Page, sent: Answers) -> List<Category> {

@@ -106,7 +106,7 @@ pub fn State.panel(self, project_id: Str, project: Project) -> Panel {
   Panel(project.terms, project.categories.size, cards)
 }
 
-fn State.may_vote(self, user_id: Str, project_id: Str) -> Bool {
+pub fn State.may_vote(self, user_id: Str, project_id: Str) -> Bool {
   @projects.get(project_id) is some(project)
     and @labelers.get((project_id, user_id)) is some(labeler)
     and labeler.is_active

@@ -1,0 +1,80 @@
+// Proves what a labeler's two routes give away about the tests. Nothing calls this code.
+//
+// Each proof makes one request in two worlds, whose tables of items may differ in any way: in which
+// items are tests, in their answers and in their votes. Refusals are compared too.
+import error
+import server/http { Response }
+import ./pages { Answers, Fresh }
+import ./scorecard { Scorecard }
+import ./state { State }
+
+type Outcome = replied(Response) | refused(error.Error)
+
+fn copy_all_but_items(edit other: State, one: State) {
+  other.projects = copy one.projects
+  other.labelers = copy one.labelers
+  other.texts = copy one.texts
+}
+
+fn answer(edit state: State, user_id: Str, id: Str, page_id: Str, sent: Answers) -> Outcome {
+  response = pages.take_answers(edit state, user_id, id, page_id, sent) catch refusal {
+    return :refused(refusal)
+  }
+
+  :replied(response)
+}
+
+fn ask(edit state: State, user_id: Str, id: Str, fresh: Fresh) -> Outcome {
+  response = pages.give_page(edit state, user_id, id, fresh) catch refusal {
+    return :refused(refusal)
+  }
+
+  :replied(response)
+}
+
+// The reply to a labeler's answers doesn't depend on the items at all. Of their scorecard, it shows
+// only whether they were already below the floor.
+pub fn answering_reveals_nothing(
+  edit one: State,
+  edit other: State,
+  other_card: Scorecard,
+  user_id: Str,
+  id: Str,
+  page_id: Str,
+  sent: Answers,
+) -> ProofOnly<Bool> fails nothing {
+  claim result
+
+  copy_all_but_items(edit other, one)
+  _ = other.labelers.update((id, user_id), labeler => { labeler.card = other_card })
+  if one.may_vote(user_id, id) != other.may_vote(user_id, id) { return proof_only(true) }
+
+  in_one = answer(edit one, user_id, id, page_id, sent)
+  in_other = answer(edit other, user_id, id, page_id, sent)
+  proof_only(identical(in_one, in_other))
+}
+
+// If both worlds have as many tests, and leave the labeler with the same page or with none, the
+// replies are the same. So a reply says which texts were dealt, and nothing more about them.
+pub fn a_page_marks_no_test(
+  edit one: State,
+  edit other: State,
+  user_id: Str,
+  id: Str,
+  fresh: Fresh,
+) -> ProofOnly<Bool> fails nothing {
+  claim result
+
+  copy_all_but_items(edit other, one)
+  if one.items.count_by(it => it.tests, id) != other.items.count_by(it => it.tests, id) {
+    return proof_only(true)
+  }
+
+  in_one = ask(edit one, user_id, id, fresh)
+  in_other = ask(edit other, user_id, id, fresh)
+  if one.labelers.get((id, user_id))?.page != other.labelers.get((id, user_id))?.page {
+    return proof_only(true)
+  }
+
+  proof_only(identical(in_one, in_other))
+}
