@@ -47,12 +47,14 @@ pub fn deal(
   item_count: Size,
   test_count: Size,
   edit rng: Rng,
+  order_seed: Int,
   use_of: pure fn(Int) -> Use,
 ) -> List<Int> {
   require test_count <= page_size / 2
 
   claim every number in result { 0 <= number < item_count and use_of(number) is not :neither }
   claim result.size <= 10 and result.all_distinct(number => number)
+  claim result == mix(result, order_seed)
 
   // These two are what a page's size gives away.
   claim if result.size == 1 { use_of(result[0]) is :real }
@@ -63,18 +65,27 @@ pub fn deal(
   }
 
   hand = draw(item_count, test_count, edit rng, use_of)
-  prove (hand.tests + hand.real).all_distinct(n => n)
-  mix(hand.tests + hand.real, edit rng)
+  drawn = hand.tests + hand.real
+  prove drawn.all_distinct(n => n)
+  page = mix(drawn, order_seed)
+  proof mixes_alike(page, drawn, order_seed)
+  page
 }
 
-// The sort forgets which items were drawn as tests. So the order comes from the random numbers
-// alone, which can be tested exactly and proved, and not just be alike on average.
-fn mix(numbers: [Int], edit rng: Rng) -> List<Int> {
+// The sort forgets which items were drawn as tests, and the seed isn't used in drawing them. So the
+// order doesn't depend on that at all, which can be tested exactly and proved.
+pub fn mix(numbers: [Int], seed: Int) -> List<Int> {
   claim is_permutation(result, numbers)
 
-  var page = numbers.sorted()
+  var page = numbers.sorted(), rng = random.new(seed)
   rng.shuffle(edit page)
   page
+}
+
+pub proof fn mixes_alike(a: [Int], b: [Int], seed: Int) {
+  claim if is_permutation(a, b) { mix(a, seed) == mix(b, seed) }
+
+  if is_permutation(a, b) { permutation_sorted(a.sorted(), b.sorted(), (x, y) => x < y) }
 }
 
 fn draw(item_count: Size, test_count: Size, edit rng: Rng, use_of: pure fn(Int) -> Use) -> Hand {

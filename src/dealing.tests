@@ -6,7 +6,7 @@ test "a page has as much real work as fits, and nothing twice" (
   seed: Int,
 ) {
   var rng = random.new(seed)
-  page = deal(uses.size, test_count, edit rng, number => uses[number])
+  page = deal(uses.size, test_count, edit rng, seed, number => uses[number])
   real_on_offer = uses.count(use => use is :real)
   tests = page.count(number => uses[number] is :test)
 
@@ -18,8 +18,8 @@ test "a page has as much real work as fits, and nothing twice" (
 // The tests are rare and were uploaded last, which is when they'd most easily drift to one end.
 test "a test is equally likely in each position, and so is each test" {
   var rng = random.new(1), by_position = [0; 10], by_test = [0; 5]
-  for _ in 0..5000 {
-    page = deal(100, 1, edit rng, number => if number >= 95 { :test } else { :real })
+  for order_seed in 0..5000 {
+    page = deal(100, 1, edit rng, order_seed, number => if number >= 95 { :test } else { :real })
     for position, number in page {
       if number < 95 { continue }
       by_position[position] += 1

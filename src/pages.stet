@@ -37,22 +37,34 @@ fn next_page(caller: SignedIn<Text>, request: Request, id: Str) -> Response {
   }
 
   database.write(request, caller, (state, tx) => {
-    fresh = Fresh { page_id: tx.new_id(), seed: Random.below(Int.max_value()), now: tx.now }
+    fresh = Fresh {
+      page_id: tx.new_id(),
+      draw_seed: Random.below(Int.max_value()),
+      order_seed: Random.below(Int.max_value()),
+      now: tx.now,
+    }
+
     give_page(edit state, tx.user_id, id, fresh)
   })
 }
 
 // What a new page needs from outside the stored data.
-pub data Fresh { page_id: Text, seed: Int, now: Moment }
+pub data Fresh { page_id: Text, draw_seed: Int, order_seed: Int, now: Moment }
 
 // secrecy.stet proves what this and `take_answers` give away, so put new logic in them, and not in
 // their handlers.
 pub fn give_page(edit state: State, user_id: Str, id: Str, fresh: Fresh) -> Response {
+  // A new page's order comes from its items' numbers and the seed, and from nothing else.
+  claim if (old state).labelers.row((id, user_id))?.page is none
+      and state.labelers.row((id, user_id))?.page is some(page) {
+    page.numbers == dealing.mix(page.numbers, fresh.order_seed)
+  }
+
   labeling = access.as_labeler(state, user_id, id)
   if labeling.labeler.page is some(page) { return show(state, labeling, page) }
 
-  var rng = random.new(fresh.seed)
-  numbers = choose_items(state, labeling, fresh.now, edit rng)
+  var rng = random.new(fresh.draw_seed)
+  numbers = choose_items(state, labeling, fresh.now, edit rng, fresh.order_seed)
   if numbers.is_empty() { return http.empty(204) }
 
   page = Page { id: fresh.page_id, numbers, held_until: fresh.now + hold_time }
@@ -62,7 +74,8 @@ pub fn give_page(edit state: State, user_id: Str, id: Str, fresh: Fresh) -> Resp
 
 fn has_work(state: State, labeling: Labeling, now: Moment) -> Bool {
   var rng = random.new(0)  // The seed decides which items are chosen, but not whether any are.
-  labeling.labeler.page is not none or not choose_items(state, labeling, now, edit rng).is_empty()
+  labeling.labeler.page is not none
+    or not choose_items(state, labeling, now, edit rng, order_seed: 0).is_empty()
 }
 
 fn show(state: State, labeling: Labeling, page: Page) -> Response {
@@ -70,9 +83,16 @@ fn show(state: State, labeling: Labeling, page: Page) -> Response {
   http.json_of(200, PageView { id: page.id, categories: labeling.project.categories, texts })
 }
 
-fn choose_items(state: State, labeling: Labeling, now: Moment, edit rng: Rng) -> List<Int> {
+fn choose_items(
+  state: State,
+  labeling: Labeling,
+  now: Moment,
+  edit rng: Rng,
+  order_seed: Int,
+) -> List<Int> {
   claim fails
     == (state.items.count_by(it => it.tests, labeling.id) < labeling.project.terms.trial_tests)
+  claim if succeeds { result == dealing.mix(result, order_seed) }
   claim if succeeds { result.size <= 10 and result.all_distinct(number => number) }
   claim if succeeds {
     every number in result { 0 <= number < state.items.count_under(labeling.id) }
@@ -117,7 +137,7 @@ fn choose_items(state: State, labeling: Labeling, now: Moment, edit rng: Rng) ->
   panel = state.panel(id, labeling.project)
   held = held_items(state, id, now)
   tests_wanted = dealing.tests_wanted(terms, labeler.card, unseen, edit rng)
-  dealing.deal(item_count, tests_wanted, edit rng, number => {
+  dealing.deal(item_count, tests_wanted, edit rng, order_seed, number => {
     use_for(labeling.member, state.item(id, number), held.has(number), panel)
   })
 }

@@ -4,6 +4,7 @@
 // items are tests, in their answers and in their votes. Refusals are compared too.
 import error
 import server/http { Response }
+import ./dealing
 import ./pages { Answers, Fresh }
 import ./scorecard { Scorecard }
 import ./state { State }
@@ -77,4 +78,26 @@ pub fn a_page_marks_no_test(
   }
 
   proof_only(identical(in_one, in_other))
+}
+
+// If both worlds deal the same texts, those are in the same order. So no position says anything
+// about the tests.
+pub fn order_marks_no_test(
+  edit one: State,
+  edit other: State,
+  user_id: Str,
+  id: Str,
+  fresh: Fresh,
+) -> ProofOnly<Bool> fails nothing {
+  claim result
+
+  copy_all_but_items(edit other, one)
+  _ = ask(edit one, user_id, id, fresh)
+  _ = ask(edit other, user_id, id, fresh)
+  some(in_one) = one.labelers.get((id, user_id))?.page else return proof_only(true)
+  some(in_other) = other.labelers.get((id, user_id))?.page else return proof_only(true)
+  proof dealing.mixes_alike(in_one.numbers, in_other.numbers, fresh.order_seed)
+  proof_only(
+    not is_permutation(in_one.numbers, in_other.numbers) or in_one.numbers == in_other.numbers
+  )
 }
