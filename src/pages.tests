@@ -78,6 +78,40 @@ test "labelers who ask at the same time get different real items" {
   })
 }
 
+// Di is dropped partway through, while the others work and Ann uploads more.
+test "when everyone works at once, each item still ends with just the votes that it may have" {
+  set_time_limit(120s)
+  with_server(() => {
+    ann = sign_up("ann")
+    project = new_project(ann, `{"min_confidence":99,"vote_limit":2,"trial_tests":2}`)
+    upload(ann, project, items: 12, tests: 4)
+    team = ["bo", "cy", "di", "ed"].map(name => hire(ann, project, name))
+    var seen = simulate(only: [], () => tasks.map_index(5, i => match i {
+      2 => work_once(team[i], project, mistake)
+      4 => {
+        upload(ann, project, items: 20, tests: 4)
+        List<Text>()
+      }
+      else => work(team[i], project, truth)
+    }))
+
+    // Someone may have stopped while an item was held, or before it was uploaded.
+    honest = [0, 1, 3]
+    for i in honest { seen[i] += work(team[i], project, truth) }
+
+    standings = ann.get("{project}/labelers")
+    for i in 0..4 {
+      expect Set.of(seen[i]).size == seen[i].size
+      expect standings.int_at("labelers.{i}.tests") == seen[i].count(text => is_test(text))
+    }
+
+    given = honest.flat_map(i => real_texts(seen[i]))
+    expect given.size == 40 and given.all(text => given.count(other => other == text) == 2)
+    export = ann.get("{project}/export").body
+    expect export.count(`"votes":2}`) == 20
+  })
+}
+
 test "a labeler sees each text once, and is scored on the tests among them" {
   with_server(() => {
     ann = sign_up("ann")

@@ -37,6 +37,23 @@ test "one bad item refuses the whole upload, and is named" {
   })
 }
 
+// This runs many times, with a crash, a power loss or a disk fault at each write in turn.
+test "whatever fails, an upload is saved whole or not at all, and can be sent again" {
+  with_server(() => {
+    ann = sign_up("ann")
+    project = new_project(ann)
+    body = `{"items":[{"text":"purrs"},{"text":"barks","answer":"dog"},{"text":"digs"}]}`
+    reply = simulate(() => ann.post("{project}/items", body))
+
+    whole = `{"tests":1,"labeled":0,"needs_votes":2,"at_vote_limit":0}`
+    nothing = `{"tests":0,"labeled":0,"needs_votes":0,"at_vote_limit":0}`
+    saved = ann.get(project).json_at("items")
+    expect saved == whole or (saved == nothing and reply.end is not :status(200))
+    expect ann.post("{project}/items", body).json_at("ids") == "[0,1,2]"
+    expect ann.get(project).json_at("items") == whole
+  })
+}
+
 test "a labeler can't upload, and so can't probe for a test item" {
   with_server(() => {
     ann = sign_up("ann")
