@@ -243,6 +243,10 @@ test "a labeler who stays above the floor can't tell whether they got a test rig
       () => ann.post("{project}/items", start + `"fox"}]}`),
     )
     expect work(bo, project, _ => "dog").size == 2
+
+    // Nor does a later page tell him.
+    _ = ann.post("{project}/items", `{"items":[{"text":"digs"}]}`)
+    expect work(bo, project, _ => "fox") == ["digs"]
   })
 }
 

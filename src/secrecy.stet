@@ -1,7 +1,8 @@
 // Proves what a labeler's two routes give away about the tests. Nothing calls this code.
 //
-// Each proof makes one request in two worlds, whose tables of items may differ in any way: in which
-// items are tests, in their answers and in their votes. Refusals are compared too.
+// Each proof makes one request in two worlds. Their tables of items may differ in any way: in which
+// items are tests, in their answers and in their votes. So may the labeler's own scores. Refusals
+// are compared too.
 import error
 import server/http { Response }
 import ./dealing
@@ -11,10 +12,17 @@ import ./state { State }
 
 type Outcome = replied(Response) | refused(error.Error)
 
-fn copy_all_but_items(edit other: State, one: State) {
+pub data Scores { card: Scorecard, real_votes: Size }
+
+// Makes `other` a copy of `one`, except for its items and this labeler's scores.
+fn copy_all_but_secrets(edit other: State, one: State, user_id: Str, id: Str, scores: Scores) {
   other.projects = copy one.projects
   other.labelers = copy one.labelers
   other.texts = copy one.texts
+  _ = other.labelers.update((id, user_id), labeler => {
+    labeler.card = scores.card
+    labeler.real_votes = scores.real_votes
+  })
 }
 
 fn answer(edit state: State, user_id: Str, id: Str, page_id: Str, sent: Answers) -> Outcome {
@@ -33,12 +41,12 @@ fn ask(edit state: State, user_id: Str, id: Str, fresh: Fresh) -> Outcome {
   :replied(response)
 }
 
-// The reply to a labeler's answers doesn't depend on the items at all. Of their scorecard, it shows
+// The reply to a labeler's answers doesn't depend on the items at all. Of their scores, it shows
 // only whether they were already below the floor.
 pub fn answering_reveals_nothing(
   edit one: State,
   edit other: State,
-  other_card: Scorecard,
+  other_scores: Scores,
   user_id: Str,
   id: Str,
   page_id: Str,
@@ -46,8 +54,7 @@ pub fn answering_reveals_nothing(
 ) -> ProofOnly<Bool> fails nothing {
   claim result
 
-  copy_all_but_items(edit other, one)
-  _ = other.labelers.update((id, user_id), labeler => { labeler.card = other_card })
+  copy_all_but_secrets(edit other, one, user_id, id, other_scores)
   if one.may_vote(user_id, id) != other.may_vote(user_id, id) { return proof_only(true) }
 
   in_one = answer(edit one, user_id, id, page_id, sent)
@@ -55,18 +62,21 @@ pub fn answering_reveals_nothing(
   proof_only(identical(in_one, in_other))
 }
 
-// If both worlds have as many tests, and leave the labeler with the same page or with none, the
-// replies are the same. So a reply says which texts were dealt, and nothing more about them.
+// If both worlds have as many tests, agree on whether the labeler is below the floor, and leave
+// them with the same page or with none, the replies are the same. So a reply says which texts were
+// dealt, and nothing more about them or about earlier answers.
 pub fn a_page_marks_no_test(
   edit one: State,
   edit other: State,
+  other_scores: Scores,
   user_id: Str,
   id: Str,
   fresh: Fresh,
 ) -> ProofOnly<Bool> fails nothing {
   claim result
 
-  copy_all_but_items(edit other, one)
+  copy_all_but_secrets(edit other, one, user_id, id, other_scores)
+  if one.may_vote(user_id, id) != other.may_vote(user_id, id) { return proof_only(true) }
   if one.items.count_by(it => it.tests, id) != other.items.count_by(it => it.tests, id) {
     return proof_only(true)
   }
@@ -77,6 +87,10 @@ pub fn a_page_marks_no_test(
     return proof_only(true)
   }
 
+  prove identical(one.texts, other.texts) and identical(one.projects, other.projects)
+  prove (in_one is :refused(_)) == (in_other is :refused(_))
+  prove if in_one is :refused(_) { identical(in_one, in_other) }
+  prove if one.labelers.get((id, user_id))?.page is none { identical(in_one, in_other) }
   proof_only(identical(in_one, in_other))
 }
 
@@ -85,13 +99,14 @@ pub fn a_page_marks_no_test(
 pub fn order_marks_no_test(
   edit one: State,
   edit other: State,
+  other_scores: Scores,
   user_id: Str,
   id: Str,
   fresh: Fresh,
 ) -> ProofOnly<Bool> fails nothing {
   claim result
 
-  copy_all_but_items(edit other, one)
+  copy_all_but_secrets(edit other, one, user_id, id, other_scores)
   _ = ask(edit one, user_id, id, fresh)
   _ = ask(edit other, user_id, id, fresh)
   some(in_one) = one.labelers.get((id, user_id))?.page else return proof_only(true)
