@@ -117,6 +117,11 @@ fn State.is_manager(self, user_id: Str, project_id: Str) -> Bool {
   @projects.get(project_id) is some(project) and project.manager == user_id
 }
 
+// A rule asks this for each vote, so it doesn't copy the scorecard, as `get` would.
+fn State.page(self, project_id: Str, member: Str) -> Page? {
+  try @labelers.read((project_id, member), labeler => copy labeler.page)
+}
+
 // What a labeler said of one item, and its answer if it's a test.
 pub data Opinion { answer: Category?, said: Category? }
 
@@ -135,10 +140,14 @@ pub fn is_scored(was: Labeler, now: Labeler, opinions: [Opinion]) -> Bool {
   now.real_votes == was.real_votes + opinions.count(opinion => opinion.answer is none)
     and now.card.counts.size == size
     and every truth in 0..size {
-      every said in 0..size {
-        now.card.counts[truth][said]
-          == was.card.counts[truth][said]
-            + opinions.count(opinion => opinion.answer == truth and opinion.said == said)
+      if opinions.any(opinion => opinion.answer == truth) {
+        every said in 0..size {
+          now.card.counts[truth][said]
+            == was.card.counts[truth][said]
+              + opinions.count(opinion => opinion.answer == truth and opinion.said == said)
+        }
+      } else {
+        now.card.counts[truth] == was.card.counts[truth]
       }
     }
 }
@@ -257,9 +266,9 @@ pub State is saved_state.Stored {
     votes_end_a_page = items.all_changes(before.items, ((id, number), was, now) => {
       was is none
         or was?.votes == now?.votes
-        or (before.labelers.get((id, tx.user_id))?.page is some(page)
+        or (before.page(id, tx.user_id) is some(page)
           and page.numbers.has(number)
-          and labelers.get((id, tx.user_id))?.page != page)
+          and after.page(id, tx.user_id) != page)
     })
 
     kept_votes_end_a_page = tx.keeps_rule(
