@@ -106,6 +106,11 @@ fn choose_items(
     }
   }
 
+  // A test is never a page by itself.
+  claim if succeeds and result.size == 1 {
+    state.items.row((labeling.id, result[0]))?.answer is none
+  }
+
   // A real item is given only while it needs votes and nobody holds it. And one that does is never
   // left off a page that has room for it.
   claim if succeeds {

@@ -49,6 +49,18 @@ test "no work is given out until there are enough tests for a trial, and never t
   })
 }
 
+test "a page of one text is a real item, and one of two during the trial has one of each" {
+  with_server(() => {
+    ann = sign_up("ann")
+    project = new_project(ann, `{"trial_tests":1}`)
+    bo = hire(ann, project, "bo")
+    upload(ann, project, items: 1, tests: 1)
+    expect work(bo, project, truth).sorted() == ["cat 0 item of ann", "cat 0 test of ann"]
+    upload(ann, project, items: 2, tests: 1)
+    expect work(bo, project, truth) == ["dog 1 item of ann"]
+  })
+}
+
 test "an item is held for 15 minutes, or until its holder is removed" {
   with_server(() => {
     ann = sign_up("ann")
