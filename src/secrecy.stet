@@ -63,8 +63,8 @@ pub fn answering_reveals_nothing(
 }
 
 // If both worlds have as many tests, agree on whether the labeler is below the floor, and leave
-// them with the same page or with none, the replies are the same. So a reply says which texts were
-// dealt, and nothing more about them or about earlier answers.
+// them with a page of the same items or with none, the replies are the same. So a reply says which
+// texts were dealt, and nothing more about them or about earlier answers.
 pub fn a_page_marks_no_test(
   edit one: State,
   edit other: State,
@@ -83,7 +83,8 @@ pub fn a_page_marks_no_test(
 
   in_one = ask(edit one, user_id, id, fresh)
   in_other = ask(edit other, user_id, id, fresh)
-  if one.labelers.get((id, user_id))?.page != other.labelers.get((id, user_id))?.page {
+  if one.labelers.get((id, user_id))?.page?.numbers
+      != other.labelers.get((id, user_id))?.page?.numbers {
     return proof_only(true)
   }
 
