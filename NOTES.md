@@ -1,6 +1,9 @@
 # Notes
 
 ## Open questions
+- **May a page's size say something about its tests?** Here it does: a page of one text is always a
+  real item, and README.md lists the rest. To hide that, tests would have to be given without real
+  work, which would use them up on idle labelers.
 - **When is someone below the floor?** Taken literally, one slip on a first test item is 0%. So a
   labeler is judged on at least `trial_tests` of them, and those still to come count as right.
 - **Can a labeler come back from below the floor?** Here they can't. Nor can a manager correct a
@@ -12,7 +15,8 @@
 
 ## What must always hold
 1. Nobody labels the same item twice.
-2. A labeler can't tell a test item from a real one by anything that the service sends.
+2. Nothing that the service sends marks a text as a test, and no position on a page is likelier to
+   hold one. A page's size can say how many it has, so a text that comes alone is a real item.
 3. Once a labeler is below the accuracy floor, none of their votes counts toward any label, and the
    items that needed those votes are offered again.
 4. An item gets a label only when its weighted votes are convincing. Every other item is exported as
@@ -20,7 +24,8 @@
 5. An item is handed out until it's convincing or has reached the vote limit, and no longer.
 6. An answer that was accepted is never lost or changed.
 7. Only a project's manager sees its results or changes its items and labelers, and only its
-   labelers vote.
+   labelers vote. Its manager is never one of them.
+8. A labeler's scorecard counts their votes on that project's tests, each once, and nothing else.
 
 ## Other rules
 - Anyone may sign up, and a manager may add any member but themselves, without asking them. To

@@ -75,32 +75,84 @@ likeliest category. It's `labeled` if that reaches `min_confidence`. Otherwise i
 for each request, so they never rest on a labeler who has since fallen below the floor.
 
 The confidence is an estimate. It assumes that categories are equally common, that labelers err
-independently, and that the tests are like the real texts. Tests that read differently can also be
-spotted, and so can those that labelers compare with each other.
+independently, and that the tests are like the real texts.
+
+## What a labeler can learn about the tests
+
+No text is marked as a test, and a page's order is random. But its size says something:
+- **A page of one text is always a real item,** since tests are never more than half of a page.
+- A page of fewer than 10 has all of the real work that's free for that labeler. If they know how
+  much that is, the size tells them how many tests it has.
+- During the trial, half of a page is tests, or as many as the trial still needs if that's fewer. So
+  a page of two has one of each. After the trial a page has at most one test.
+
+Except on a page of one, that doesn't say which text is which. Two refusals say something too:
+`not_ready` that the project has too few tests, and `below_floor` that the labeler got a test wrong
+on their last page. Tests that read differently can also be spotted, and so can those that labelers
+compare with each other.
 
 ## What's proved, and what's tested
 
-Proved, for calls that return, and taking the store's own code on trust:
-- No item has two votes from one labeler. The code that adds a vote checks that on every call.
-- A vote is never changed or removed. It's added only by its own labeler, while they're in the
-  project and not below the floor, and nothing else changes their scorecard.
-- Only the manager adds texts, tests and labelers, or removes a labeler. Texts, answers and terms
-  never change.
-- Given their counts of tests and mistakes, a labeler who has finished the trial is below the floor
-  exactly when their accuracy is, and nobody is while their accuracy is at it or above.
-- A labeler's votes are weighed exactly when they aren't below the floor. If they are, each verdict
-  is what it would be had they never voted.
-- A verdict counts no more votes than the limit, and is `labeled` exactly when its confidence
-  reaches the threshold.
-- The function that deals a page takes no item that the labeler has voted on, and no real item that
-  doesn't need votes. It comes back empty only if no real item is free for them.
+The proofs are about calls that return, and take the store's and the libraries' own code on trust.
 
-Only tested:
-- The arithmetic of weights and confidence, the holds on items, and that the routes pass the right
-  rows to those functions and report their answers. These are compared with a plain model. With
-  simulated labelers, labels called 95% sure are right at least that often.
-- That tests can't be told apart: a page holds only texts, every position is equally likely, and a
-  labeler above the floor is sent the same whether they got a test right or wrong.
+**Proved of every change to the stored data,** whichever route makes it, and also checked as each is
+saved:
+- A vote is never changed or removed. It's added only by its own labeler, for an item on their page,
+  while they're in the project and not below the floor.
+- A new page has nothing twice, and nothing that its labeler has voted on. It stays theirs until
+  they've voted on all of it.
+- A scorecard starts blank. It changes only when its labeler answers a page, and then by exactly
+  their votes on that page's tests. Their count of real votes follows the page's other items.
+- A project's manager is whoever created it, and is never added as its labeler. Only they add texts,
+  tests and labelers, or remove a labeler. Texts, answers and terms never change.
+- Each new item has a text, and leaves no gap in its project's numbers.
+
+**Proved of every item and scorecard:**
+- No item has two votes from one labeler. The code that adds a vote checks that on every call.
+- A scorecard's numbers of tests and mistakes are the totals of its counts.
+
+**Proved of the floor and the verdicts:**
+- A labeler who has finished the trial is below the floor exactly when their accuracy is, and nobody
+  is while their accuracy is at it or above.
+- A labeler's votes are weighed exactly when they aren't below the floor. If they are below it, each
+  verdict is what it would be had they never voted.
+- A verdict counts no more votes than the limit, and is `labeled` exactly when its confidence
+  reaches the threshold. Working out that confidence, and the best guess, is only tested.
+- The list behind the export and the progress report has every real item with its verdict, and no
+  test. Sorting it into `labeled` and `unresolved`, and counting it, are only tested.
+
+**Proved of pages and answers:**
+- A real item is chosen for a page only while it needs votes and nobody holds it. One that does, and
+  that the labeler hasn't voted on, is left off only if the page is full. That the route then saves
+  just those items, and holds them for 15 minutes, is only tested.
+- The function that draws a page takes as many tests as it's asked for, unless they've run out or
+  would be over half of it. The one that sets that number follows the schedule in NOTES.md for the
+  trial and for the first half of the tests. That the route gives it the right counts, and how the
+  later tests are spread, are only tested.
+- Answers are accepted exactly when a labeler who may vote names their own page, and a category for
+  each of its items. Each is saved as their vote on the item in that position. That a page's texts
+  are shown in the same order is only tested.
+
+**Proved of what a labeler is sent,** refusals included (src/secrecy.stet):
+- The reply to their answers doesn't depend on the items at all. Of their scores, it shows only
+  whether they were already below the floor.
+- The reply to a request for a page depends on the items and on their scores only through which
+  texts were dealt, how many tests the project has, and whether they're below the floor.
+- Given the same texts and the same seed, a page's order is the same whichever of them are tests.
+
+Those three stop at `give_page` and `take_answers`. They don't cover the handlers around them, the
+first look for work that answers 204, or the other routes, which are tested in two worlds. Nor do
+they cover which texts are dealt. Nothing checks how long a reply takes.
+
+**Only tested:**
+- The arithmetic of weights and confidence, against exact arithmetic, with ties. With simulated
+  labelers, labels called 95% sure are right at least that often.
+- The whole server, against a plain model of its pages, holds and exports.
+- That in what labelers are sent, a test is equally likely in each position, and tests keep coming
+  to the end of the work.
+- That a labeler above the floor is sent the same bytes whether they got a test right or wrong, and,
+  in a project that fits on one page, whichever of its texts are the tests.
 - That only the manager sees results, and that teams are kept apart.
-- That accepted answers survive crashes and disk faults, and that labelers can work at once.
-- The largest project, through the built server.
+- That accepted answers and uploads survive crashes and disk faults, and that a team can work at
+  once.
+- The limits on projects, labelers and items. The largest project is run through the built server.
