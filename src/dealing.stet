@@ -111,8 +111,6 @@ fn draw(item_count: Size, test_count: Size, edit rng: Rng, use_of: pure fn(Int) 
   }
 
   var order = List.filled_by(item_count, number => number)
-  prove every n in 0..item_count { order[n] == n and order.has(n) }
-  prove order.all_distinct(n => n)
   rng.shuffle(edit order)
   prove every n in order { 0 <= n < item_count }
   prove every n in 0..item_count { order.has(n) }

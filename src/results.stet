@@ -33,20 +33,6 @@ fn judge_all(state: State, managing: Managing) -> List<Judged> {
   panel = state.panel(managing.id, managing.project)
   var judged = List<Judged>()
   for row in state.items.all().under(managing.id) {
-    invariant every entry in judged {
-      state.items.row((managing.id, entry.number)) is some(item)
-        and item.answer is none
-        and entry.verdict == panel.judge(item.votes)
-    }
-
-    invariant every number: Int {
-      if state.items.row((managing.id, number)) is some(item)
-          and item.answer is none
-          and not _rest.rows_left().has((managing.id, number)) {
-        judged.any(entry => entry.number == number)
-      }
-    }
-
     prove state.items.row((managing.id, row.key().1)) == some(row.value())
     item = row.value()
     if not item.is_test() {

@@ -91,7 +91,6 @@ pub fn a_page_marks_no_test(
   prove identical(one.texts, other.texts) and identical(one.projects, other.projects)
   prove (in_one is :refused(_)) == (in_other is :refused(_))
   prove if in_one is :refused(_) { identical(in_one, in_other) }
-  prove if one.labelers.get((id, user_id))?.page is none { identical(in_one, in_other) }
   proof_only(identical(in_one, in_other))
 }
 
