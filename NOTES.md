@@ -30,6 +30,8 @@
 ## Other rules
 - Anyone may sign up, and a manager may add any member but themselves, without asking them. To
   anyone else, a project's routes answer 404. Accounts, projects and items can't be deleted.
+- A name can't have an @ after its first character, as an email address does. That's 400 `bad_name`.
+  An account that already has such a name can log in and manage, but can't be added as a labeler.
 - An upload is saved whole or not at all. A text that the project already has, byte for byte, keeps
   its id. If it comes with a different answer, or gains or loses one, that's 409 `answer_differs`.
 - Labelers get 409 `not_ready` until the project has `trial_tests` tests.

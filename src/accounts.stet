@@ -1,4 +1,5 @@
 // Signing up, logging in and logging out.
+import error
 import server/http { Anyone, NoLimit, Request, Response, SignedIn }
 import server/members
 import server/verbs { Verbs }
@@ -16,7 +17,14 @@ pub fn add_routes(edit router: http.Router<Text>) {
 
 // server/members limits the rate of these two itself.
 fn join(_: Anyone<NoLimit>, request: Request) -> Response {
-  members.sign_up_by_name(request, database)
+  members.sign_up_and_log_in(request, members.login_in(request, "name"), database, (_, member) => {
+    // A manager can't find a member by an unconfirmed address, and this server sends no mail.
+    if member.unconfirmed {
+      fail error.bad_request("a name can't be an email address", code: "bad_name")
+    }
+
+    member.to_member().to_response()
+  })
 }
 
 fn log_in(_: Anyone<NoLimit>, request: Request) -> Response {
