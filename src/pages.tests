@@ -35,6 +35,22 @@ test "a page is only an id, the categories and the texts, and stays the same unt
   })
 }
 
+test "asking for a page again stores nothing, even under a new idempotency key" {
+  with_server(() => {
+    ann = sign_up("ann")
+    project = new_project(ann)
+    upload(ann, project, items: 30, tests: 10)
+    bo = hire(ann, project, "bo")
+    page = take_page(bo, project)
+    rows = scenarios.stored_rows().size
+    for i in 0..3 {
+      expect take_page(bo.with_header("idempotency-key", "key {i}"), project) == page
+    }
+
+    expect scenarios.stored_rows().size == rows
+  })
+}
+
 test "no work is given out until there are enough tests for a trial, and never tests alone" {
   with_server(() => {
     ann = sign_up("ann")
