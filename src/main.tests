@@ -1,4 +1,5 @@
 // Tests of every route at once. They find the routes by themselves, including any that are added.
+import json
 import server/access_test { Customer }
 import server/request_search
 import server/scenarios
@@ -38,4 +39,39 @@ test "each route keeps teams apart" {
 
 test "no sequence of requests breaks a rule" (seed: request_search.Seed) {
   request_search.run(with_server, seed, set_up_team)
+}
+
+fn stored_bytes() -> Int {
+  scenarios.stored_rows().sum(row => row.key.size + row.value.size)
+}
+
+// The store keeps a write's reply for a day if it came with an idempotency key. So every text and
+// category here is long, and a route that keeps any of them stands out.
+test "no request without a body stores more than a short row or two" {
+  with_server(() => {
+    ann = sign_up("ann")
+    categories = List.filled_by(20, i => "{i}".pad_end(100, 'c'))
+    new = json.object().put("name", "Long").put("categories", categories)
+    id = ann.post("/projects", new.object("terms", json.object().put("trial_tests", 1)).finish())
+      .text_at("id")
+    real = json.object().put("text", "r".repeat(2_000)).finish()
+    known = json.object().put("text", "t".repeat(2_000)).put("answer", categories[0]).finish()
+    expect ann.post("/projects/{id}/items", `{"items":[` + "{real},{known}]}").status() == 200
+    bo = hire(ann, "/projects/{id}", "bo")
+    page = take_page(bo, "/projects/{id}") else panic("there's work")
+
+    for (method, pattern) in scenarios.served_routes() {
+      if pattern == "/logout" { continue }  // The routes after it would only answer 401.
+      for path in scenarios.fill_in_path(pattern, [id, "bo", page.id]) {
+        for caller in [bo, ann] {
+          before = stored_bytes()
+          _ = caller.with_header("idempotency-key", "{method} {path}").call(method, path, "")
+          expect stored_bytes() - before < 1_000
+
+          // That request may have removed Bo.
+          expect ann.put("/projects/{id}/labelers/bo", "").status() == 204
+        }
+      }
+    }
+  })
 }
