@@ -41,6 +41,8 @@
 - Votes count during the trial, with the little weight that a few tests give them.
 - A labeler gets the same page until they answer it, and answers all of it or none. A second answer
   is 409 `not_current_page`.
+- A request for a page ignores an `idempotency-key`. On a project's other writes, a repeat under the
+  same key gets the first reply for a day, so an answer that's retried that way gets 204 again.
 - A page's real items are kept from other labelers for 15 minutes. A later answer is still accepted.
   If it takes an item past the vote limit, it counts only once an earlier voter is dropped.
 - A labeler who is below the floor gets 403 `below_floor`. Their votes don't use up the vote limit.

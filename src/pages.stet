@@ -4,6 +4,7 @@ import error
 import json { Json }
 import random { Rng }
 import server/http { Request, Response, SignedIn }
+import server/rules
 import server/verbs { Verbs }
 import ./access { Labeling }
 import ./dealing { Unseen, Use }
@@ -36,7 +37,8 @@ fn next_page(caller: SignedIn<Text>, request: Request, id: Str) -> Response {
     return http.empty(204)
   }
 
-  database.write(request, caller, (state, tx) => {
+  // A repeat gets the same page anyway, and each key would store a copy of its texts for a day.
+  database.write(request, rules.caller(caller).ignore_idempotency_key(), (state, tx) => {
     fresh = Fresh {
       page_id: tx.new_id(),
       draw_seed: Random.below(Int.max_value()),

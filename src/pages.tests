@@ -51,6 +51,19 @@ test "asking for a page again stores nothing, even under a new idempotency key" 
   })
 }
 
+test "under one idempotency key, a retried answer is accepted again, and the next page is new" {
+  with_server(() => {
+    ann = sign_up("ann")
+    project = new_project(ann)
+    upload(ann, project, items: 30, tests: 10)
+    bo = hire(ann, project, "bo").with_header("idempotency-key", "one key")
+    page = take_page(bo, project) else panic("there's work")
+    for _ in 0..2 { expect answer(bo, project, page, truth).status() == 204 }
+    expect ann.get("{project}/labelers").int_at("labelers.0.tests") == 5
+    expect take_page(bo, project) is some(next) and next.texts.all(text => not page.texts.has(text))
+  })
+}
+
 test "no work is given out until there are enough tests for a trial, and never tests alone" {
   with_server(() => {
     ann = sign_up("ann")
