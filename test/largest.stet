@@ -2,36 +2,15 @@
 // Labelers finish it, the server is killed, and the export has to be whole and right.
 import exec
 import json { Json }
-import settings
 import web
+import ./built { Created, NewItem, Page, sign_up, start }
 
 const item_count = 20_000
 const test_count = 1_000
 const category_count = 50
 
-data Joined is Json { token: Text }
-data Created is Json { id: Text }
-data NewItem is Json { text: Text, answer: Text? }
-data Page is Json { id: Text, texts: List<Text> }
 data Row { text: Text, label: Text? }
 data Export is Json { labeled: List<Row>, unresolved: List<Row> }
-
-// Starts the server, and waits until it says that it's ready.
-fn start() -> exec.Child {
-  program = settings.program("PROGRAM") else panic("PROGRAM isn't set")
-  options = exec.Start { output: :pipe, overrides: exec.any_environment() }
-  :started(server) = exec.start(program, options) else panic("the server didn't start")
-  if Exec.stream(server, :output)?.next() is none { panic("the server didn't start") }
-  server
-}
-
-fn sign_up(name: Str) -> web.Client {
-  url = settings.url("URL") else panic("URL isn't set")
-  var api = web.Client { site: web.site(url) }
-  login = json.object().put("name", name).put("password", "a long password").finish()
-  api.auth = web.bearer_from_secret(api.post_json<Joined>("/join", login).token, url)
-  api
-}
 
 // Each text begins with its category.
 fn truth(text: Str) -> Text { text.cut(' ').0 }
