@@ -1,3 +1,6 @@
+import sim
+import tasks
+
 type TestCount = Int where 0 <= it <= 5
 
 test "a page has as much real work as fits, and nothing twice" (
@@ -13,6 +16,39 @@ test "a page has as much real work as fits, and nothing twice" (
   expect Set.of(page).size == page.size and page.all(number => uses[number] is not :neither)
   expect tests == min(min(test_count, uses.count(use => use is :test)), real_on_offer)
   expect page.size - tests == min(real_on_offer, 10 - tests)
+}
+
+// `use_of` can't keep a record of its calls, so this finds each one by having it panic.
+fn items_looked_at(uses: [Use], test_count: TestCount, seed: Int) -> List<Int> {
+  List.filled_by(uses.size, number => number).filter(trap => {
+    tasks.isolated(() => {
+      var rng = random.new(seed)
+      _ = deal(uses.size, test_count, edit rng, seed, number => {
+        if number == trap { panic("looked at") }
+        uses[number]
+      })
+
+      false
+    }) catch _ {
+      true
+    }
+  })
+}
+
+// Looking at items is most of the time that a page takes, and a labeler can measure that.
+test "the same items are looked at, however many tests a page gets or its labeler has left" (
+  test_count: TestCount,
+  seed: Int,
+) {
+  sim.allow_panics(64)
+  var rng = random.new(seed)
+
+  // The first 8 items are tests.
+  work = List.filled_by(24, _ => if rng.chance(0.8) { Use.real } else { :neither })
+  some_left = List.filled_by(8, _ => if rng.chance(0.5) { Use.test } else { :neither })
+  none_left = List.filled(8, Use.neither)
+  expect items_looked_at(some_left + work, test_count, seed)
+    == items_looked_at(none_left + work, 0, seed)
 }
 
 // The tests are rare and were uploaded last, which is when they'd most easily drift to one end.
