@@ -127,8 +127,8 @@ saved:
   just those items, and holds them for 15 minutes, is only tested.
 - The function that draws a page takes as many tests as it's asked for, unless they've run out or
   would be over half of it. The one that sets that number follows the schedule in NOTES.md for the
-  trial and for the first half of the tests. That the route gives it the right counts, and how the
-  later tests are spread, are only tested.
+  trial and for the first half of the tests. That the route gives it the right counts and the list
+  of tests, and how the later tests are spread, are only tested.
 - Answers are accepted exactly when a labeler who may vote names their own page, and a category for
   each of its items. Each is saved as their vote on the item in that position. That a page's texts
   are shown in the same order is only tested.
@@ -142,7 +142,7 @@ saved:
 
 Those three stop at `give_page` and `take_answers`. They don't cover the handlers around them, the
 first look for work that answers 204, or the other routes, which are tested in two worlds. Nor do
-they cover which texts are dealt. Nothing checks how long a reply takes.
+they cover which texts are dealt, or how long a reply takes.
 
 **Only tested:**
 - The arithmetic of weights and confidence, against exact arithmetic, with ties. With simulated
@@ -152,6 +152,11 @@ they cover which texts are dealt. Nothing checks how long a reply takes.
   to the end of the work.
 - That a labeler above the floor is sent the same bytes whether they got a test right or wrong, and,
   in a project that fits on one page, whichever of its texts are the tests.
+- That dealing a page looks at the same items however many tests it gets, or its labeler has left,
+  and that the built server is as quick with a test as without. Nothing checks how long an answer
+  takes to save.
+- That any name which can sign up can be added to a project.
+- That no request without a body stores more than a short row or two.
 - That only the manager sees results, and that teams are kept apart.
 - That accepted answers and uploads survive crashes and disk faults, and that a team can work at
   once.

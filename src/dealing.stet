@@ -42,9 +42,10 @@ data Hand { tests: List<Int>, real: List<Int> }
 
 // Returns the numbers of a page's items, or none of them if there's no real work. Both kinds are
 // drawn at random and then shuffled, so neither a text's neighbors nor its position says which it
-// is.
+// is. `all_tests` has the number of every test in the project.
 pub fn deal(
   item_count: Size,
+  all_tests: Set<Int>,
   test_count: Size,
   edit rng: Rng,
   order_seed: Int,
@@ -64,7 +65,7 @@ pub fn deal(
     }
   }
 
-  hand = draw(item_count, test_count, edit rng, use_of)
+  hand = draw(item_count, all_tests, test_count, edit rng, use_of)
   drawn = hand.tests + hand.real
   prove drawn.all_distinct(n => n)
   page = mix(drawn, order_seed)
@@ -88,7 +89,13 @@ pub proof fn mixes_alike(a: [Int], b: [Int], seed: Int) {
   if is_permutation(a, b) { permutation_sorted(a.sorted(), b.sorted(), (x, y) => x < y) }
 }
 
-fn draw(item_count: Size, test_count: Size, edit rng: Rng, use_of: pure fn(Int) -> Use) -> Hand {
+fn draw(
+  item_count: Size,
+  all_tests: Set<Int>,
+  test_count: Size,
+  edit rng: Rng,
+  use_of: pure fn(Int) -> Use,
+) -> Hand {
   require test_count <= page_size / 2
 
   claim every number in result.tests { 0 <= number < item_count and use_of(number) is :test }
@@ -106,7 +113,7 @@ fn draw(item_count: Size, test_count: Size, edit rng: Rng, use_of: pure fn(Int) 
   claim result.tests.size <= min(test_count, result.real.size)
   claim if result.tests.size < min(test_count, result.real.size) {
     every number in 0..item_count {
-      if use_of(number) is :test { result.tests.has(number) }
+      if all_tests.has(number) and use_of(number) is :test { result.tests.has(number) }
     }
   }
 
@@ -132,11 +139,13 @@ fn draw(item_count: Size, test_count: Size, edit rng: Rng, use_of: pure fn(Int) 
 
     invariant if tests.size < test_count {
       every n in order[..at] {
-        if use_of(n) is :test { tests.has(n) }
+        if all_tests.has(n) and use_of(n) is :test { tests.has(n) }
       }
     }
 
-    if tests.size == test_count and real.size == page_size { break }
+    // Every test is looked at, wanted or not. Otherwise a labeler could tell from the wait whether
+    // their page has one, or whether any are left.
+    if real.size == page_size and not all_tests.has(number) { continue }
     match use_of(number) {
       :test => if tests.size < test_count { tests.push(number) }
       :real => if real.size < page_size { real.push(number) }

@@ -144,9 +144,17 @@ fn choose_items(
   panel = state.panel(id, labeling.project)
   held = held_items(state, id, now)
   tests_wanted = dealing.tests_wanted(terms, labeler.card, unseen, edit rng)
-  dealing.deal(item_count, tests_wanted, edit rng, order_seed, number => {
+  dealing.deal(item_count, test_numbers(state, id), tests_wanted, edit rng, order_seed, number => {
     use_for(labeling.member, state.item(id, number), held.has(number), panel)
   })
+}
+
+fn test_numbers(state: State, project_id: Str) -> Set<Int> {
+  claim every number: Int {
+    if state.items.row((project_id, number))?.answer is not none { result.has(number) }
+  }
+
+  Set.of(state.items.all_with_key(it => it.tests, project_id).keys().map(key => key.1))
 }
 
 fn use_for(member: Str, item: Item, is_held: Bool, panel: Panel) -> Use {
