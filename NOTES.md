@@ -1,11 +1,22 @@
 # Notes
 
 ## Open questions
+- **Should tests be spread over a labeler's own share of the work?** Here half of them are spread
+  over every item that the labeler hasn't voted on, so in a team most of that half is never used.
+  With 10 labelers, 5,000 items and 40 tests, one who answered wrongly after their 12th page met one
+  more test, stayed `trusted`, and left 274 wrong labels. With 200 tests they were dropped, and left
+  none. Spreading over their likely share would test them more, but could leave no tests for work
+  that's reopened or uploaded later.
+- **May strangers use the server?** Here anyone who can reach it may sign up, and nothing limits an
+  account's total or its rate. One account's 100 projects can hold 4 GB of texts, and when memory is
+  full every team's writes get 507. Sign-up by invitation, or a quota, would stop that.
 - **May a page's size say something about its tests?** Here it does: a page of one text is always a
   real item, and README.md lists the rest. To hide that, tests would have to be given without real
   work, which would use them up on idle labelers.
 - **When is someone below the floor?** Taken literally, one slip on a first test item is 0%. So a
-  labeler is judged on at least `trial_tests` of them, and those still to come count as right.
+  labeler is judged on at least `trial_tests` of them, and those still to come count as right. With
+  a long trial that's lenient: at 100, someone with 30 wrong out of 30 still counts, and with two
+  categories their votes alone label items, as the opposite of what they said.
 - **Can a labeler come back from below the floor?** Here they can't. Nor can a manager correct a
   test item's answer, so a wrong one counts against everyone who has been given it.
 - **Are two equal texts one item?** Here they are, or a labeler could be shown the same text twice,
@@ -37,17 +48,19 @@
   its id. If it comes with a different answer, or gains or loses one, that's 409 `answer_differs`.
 - Labelers get 409 `not_ready` until the project has `trial_tests` tests.
 - Up to half of a page is tests during the trial. Then each page has one, until half of the tests
-  are used, and the rest are spread over the work that the labeler could still be given. Someone who
-  has answered every test goes on without any. Tests are never given without real work.
-- Votes count during the trial, with the little weight that a few tests give them.
-- A labeler gets the same page until they answer it, and answers all of it or none. A second answer
-  is 409 `not_current_page`.
+  are used, and the rest are spread over all of the real items that the labeler hasn't voted on, even
+  those that others have settled. Someone who has answered every test goes on without any. Tests are
+  never given without real work.
+- Votes count during the trial, with the weight that the tests so far give them.
+- A labeler gets the same page until they answer it, even if its items have since been settled. They
+  answer all of it or none. A second answer is 409 `not_current_page`.
 - A request for a page ignores an `idempotency-key`. On a project's other writes, a repeat under the
   same key gets the first reply for a day, so an answer that's retried that way gets 204 again.
 - A page's real items are kept from other labelers for 15 minutes. A later answer is still accepted.
   If it takes an item past the vote limit, it counts only once an earlier voter is dropped.
 - A labeler who is below the floor gets 403 `below_floor`. Their votes don't use up the vote limit.
-- A removed labeler's votes still count. If they're added again, they have the same scorecard.
+- A removed labeler's votes still count, and they still take up one of the project's 200 places. If
+  they're added again, they have the same scorecard.
 - An item stays `needs_votes` if every labeler has already voted on it, until another is added.
 - Confidence is rounded to two places before it's compared. A tie's `best_guess` is the earlier
   category, and two chances tie if they differ by less than one part in a billion.

@@ -63,6 +63,10 @@ An error is `{error, message}`, with a `field` if one is at fault. Each of the t
 A project has up to 50 categories, 200 labelers, and 20,000 texts of 2,000 bytes each. One upload
 takes up to 10,000 texts in 32 MiB, and a manager may have 100 projects.
 
+Upload at least 2 × (`trial_tests` + the pages that one labeler will do) tests, so that every page
+has one. Once a labeler has seen half of the tests, the rest come slowly, and in a large team they
+may hardly be tested again.
+
 ## How an item is decided
 
 With k categories, a labeler's accuracy is taken as a = (right + 2/k) / (tests + 2). Their chance of
@@ -149,7 +153,7 @@ they cover which texts are dealt, or how long a reply takes.
   labelers, labels called 95% sure are right at least that often.
 - The whole server, against a plain model of its pages, holds and exports.
 - That in what labelers are sent, a test is equally likely in each position, and tests keep coming
-  to the end of the work.
+  to the end for a labeler who is given every item.
 - That a labeler above the floor is sent the same bytes whether they got a test right or wrong, and,
   in a project that fits on one page, whichever of its texts are the tests.
 - That dealing a page looks at the same items however many tests it gets, or its labeler has left,
