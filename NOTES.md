@@ -10,19 +10,6 @@
 - **May strangers use the server?** Here anyone who can reach it may sign up, and nothing limits an
   account's total or its rate. One account's 100 projects can hold 4 GB of texts, and when memory is
   full every team's writes get 507. Sign-up by invitation, or a quota, would stop that.
-- **May a page's size say something about its tests?** Here it does: a page of one text is always a
-  real item, and README.md lists the rest. To hide that, tests would have to be given without real
-  work, which would use them up on idle labelers.
-- **When is someone below the floor?** Taken literally, one slip on a first test item is 0%. So a
-  labeler is judged on at least `trial_tests` of them, and those still to come count as right. With
-  a long trial that's lenient: at 100, someone with 30 wrong out of 30 still counts, and with two
-  categories their votes alone label items, as the opposite of what they said.
-- **Can a labeler come back from below the floor?** Here they can't. Nor can a manager correct a
-  test item's answer, so a wrong one counts against everyone who has been given it.
-- **Are two equal texts one item?** Here they are, or a labeler could be shown the same text twice,
-  and a repeat would give a test item away.
-- **Is a label ever final?** Here it isn't. It follows what's now known of its voters, so a later
-  test can reopen an item even if nobody falls below the floor.
 
 ## What must always hold
 1. Nobody labels the same item twice.
@@ -44,13 +31,20 @@
   anyone else, a project's routes answer 404. Accounts, projects and items can't be deleted.
 - A name can't have an @ after its first character, as an email address does. That's 400 `bad_name`.
   An account that already has such a name can log in and manage, but can't be added as a labeler.
-- An upload is saved whole or not at all. A text that the project already has, byte for byte, keeps
-  its id. If it comes with a different answer, or gains or loses one, that's 409 `answer_differs`.
+- An upload is saved whole or not at all.
+- Equal texts are one item, so a text that the project already has, byte for byte, keeps its id. If
+  it comes with a different answer, or gains or loses one, that's 409 `answer_differs`.
 - Labelers get 409 `not_ready` until the project has `trial_tests` tests.
 - Up to half of a page is tests during the trial. Then each page has one, until half of the tests
   are used, and the rest are spread over all of the real items that the labeler hasn't voted on, even
   those that others have settled. Someone who has answered every test goes on without any. Tests are
   never given without real work.
+- A page's size may say what README.md lists about its tests.
+- The floor is judged on at least `trial_tests` tests, and those still to come count as right.
+- Falling below the floor is final. A test's answer can't be corrected, so a wrong one counts
+  against everyone who is given it.
+- A label can be reopened. It follows what's now known of its voters, so a later test can reopen an
+  item even if nobody falls below the floor.
 - Votes count during the trial, with the weight that the tests so far give them.
 - A labeler gets the same page until they answer it, even if its items have since been settled. They
   answer all of it or none. A second answer is 409 `not_current_page`.

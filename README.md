@@ -60,6 +60,10 @@ An error is `{error, message}`, with a `field` if one is at fault. Each of the t
 | `accuracy_floor` | 70 | 0 to 100 | The percentage of tests that a labeler has to get right |
 | `trial_tests` | 10 | 1 to 100 | The fewest tests on which that's judged |
 
+A long trial is lenient, since the tests that are still to come count as right. With `trial_tests`
+at 100, someone with 30 wrong out of 30 still counts. With two categories their votes alone then
+label items, as the opposite of what they said.
+
 A project has up to 50 categories, 200 labelers, and 20,000 texts of 2,000 bytes each. One upload
 takes up to 10,000 texts in 32 MiB, and a manager may have 100 projects.
 
