@@ -113,6 +113,21 @@ fn Model.may_be_given(self, who: Int, text: Str) -> Bool {
   is_test(text) or (not is_held and status(@history, text) == "needs_votes")
 }
 
+fn real_texts() -> List<Text> {
+  List.filled_by(item_count, i => "{categories[i % 3]} {i} item of ann")
+}
+
+// Nobody is removed in these runs.
+fn Model.share(self, who: Int) -> Int {
+  open = real_texts().count(text => {
+    status(@history, text) == "needs_votes"
+      and not @history.any(said => said.who == who and said.text == text)
+  })
+
+  at_work = Set.of(@history.map(said => said.who)).count(one => not is_dropped(@history, one))
+  min((2 * open).ceil_div(at_work), open)
+}
+
 // The fewest and the most tests that this labeler's next page may have.
 fn Model.tests_due(self, who: Int, on_offer: Int) -> (Int, Int) {
   answered = tests_of(@history, who).size
@@ -121,9 +136,8 @@ fn Model.tests_due(self, who: Int, on_offer: Int) -> (Int, Int) {
   }
 
   left = test_count - answered
-  real_left = item_count - @history.count(said => said.who == who and not is_test(said.text))
   if left == 0 { return (0, 0) }
-  if left > answered or left >= real_left.ceil_div(9) { (1, 1) } else { (0, 1) }
+  if left > answered or left >= @share(who).ceil_div(9) { (1, 1) } else { (0, 1) }
 }
 
 fn Model.ask(edit self, who: Int, labeler: scenarios.TestClient, project: Str) -> Given? {
@@ -138,8 +152,7 @@ fn Model.ask(edit self, who: Int, labeler: scenarios.TestClient, project: Str) -
     return given
   }
 
-  real = List.filled_by(item_count, i => "{categories[i % 3]} {i} item of ann")
-  on_offer = real.count(text => @may_be_given(who, text))
+  on_offer = real_texts().count(text => @may_be_given(who, text))
   expect (given is none) == (on_offer == 0)
   page = try given
   expect page.texts.all(text => @may_be_given(who, text))

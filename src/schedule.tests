@@ -2,6 +2,12 @@
 import json { Json }
 import server/scenarios { TestClient }
 import ./clients { hire, is_test, mistake, sign_up, truth, with_server, work_once }
+import ./item { Item }
+import ./pages { Fresh }
+import ./panel { Vote }
+import ./scorecard { Scorecard }
+import ./state { Labeler, Page, Project, State }
+import ./terms { Terms }
 
 with scenarios
 
@@ -56,7 +62,7 @@ fn Team.take_turns(self, is_wrong: fn(Int, Int) -> Bool) -> List<List<Int>> {
   met
 }
 
-fn later_half(pages: [Int]) -> [Int] { pages.last_items(pages.size / 2) }
+fn later_half(by_page: [Int]) -> [Int] { by_page.last_items(by_page.size / 2) }
 
 test "each of a team of ten is tested to the end" {
   set_time_limit(120s)
@@ -77,7 +83,7 @@ test "one of ten who turns bad after their 12th page is dropped, and leaves no w
   with_server(() => {
     team = Team(10)
     team.upload(items: 5_000, tests: 40)
-    _ = team.take_turns((who, pages) => who == 0 and pages >= 12)
+    _ = team.take_turns((who, answered) => who == 0 and answered >= 12)
 
     standings = team.manager.get("{team.project}/labelers")
     at = List.filled_by(10, i => standings.text_at("labelers.{i}.name")).find("labeler0")
@@ -101,4 +107,88 @@ test "labelers who never ask for a page don't hurry the tests of one who does" {
     team.labelers.truncate(1)
     expect later_half(team.take_turns((_, _) => false)[0]).sum() >= 2
   })
+}
+
+type TeamSize = Int where 1 <= it <= 12
+type IdleCount = Int where 0 <= it <= 12
+type PagesEach = Int where 30 <= it <= 45
+
+// At 99%, one vote isn't enough until its labeler has answered some 24 tests.
+test "in any team that shares the work evenly, everyone meets tests in the later half of it" (
+  size: TeamSize,
+  idle: IdleCount,
+  pages_each: PagesEach,
+  is_strict: Bool,
+) {
+  set_time_limit(120s)
+  with_server(() => {
+    var team = Team(size + idle, if is_strict { `{"min_confidence":99}` } else { `{}` })
+    team.labelers.truncate(size)
+    team.upload(items: 9 * pages_each * size, tests: 40)
+    for tests in team.take_turns((_, _) => false) { expect later_half(tests).sum() >= 5 }
+  })
+}
+
+fn scored(right: Size, wrong: Size, real_votes: Size) -> Labeler {
+  var card = Scorecard(2)
+  for i in 0..right + wrong {
+    card.record(i % 2, if i < right { i % 2 } else { 1 - i % 2 })
+  }
+
+  Labeler { name: "", card, real_votes }
+}
+
+fn add_items(edit state: State, count: Size, is_known: Bool, voter: Text?) {
+  for _ in 0..count {
+    number = state.items.count_under("pets")
+    var item = Item(if is_known { some(0) } else { none })
+    if voter is some(labeler) { item.add_vote(Vote { labeler, said: 0 }) }
+    state.items.insert(("pets", number), item)
+    state.texts.insert(("pets", number), "text {number}")
+  }
+}
+
+// Bo has answered 35 of 40 tests. Of the items that he hasn't voted on, 900 need votes and 900
+// don't. He has nine colleagues who have answered a page, and two who haven't.
+fn late_in_a_project(removed: Size, below_floor: Size) -> State {
+  var state = State {}
+  project = Project { manager: "ann", name: "Pets", categories: ["cat", "dog"], terms: Terms {} }
+  state.projects.insert("pets", project)
+  add_items(edit state, 900, is_known: false, voter: none)
+  add_items(edit state, 900, is_known: false, voter: "other8")
+  add_items(edit state, 300, is_known: false, voter: "bo")
+  add_items(edit state, 35, is_known: true, voter: "bo")
+  add_items(edit state, 5, is_known: true, voter: none)
+
+  state.labelers.insert(("pets", "bo"), scored(right: 35, wrong: 0, real_votes: 300))
+  for i in 0..9 {
+    wrong = if removed <= i < removed + below_floor { 20 } else { 0 }
+    other = Labeler { ..scored(right: 20, wrong, real_votes: 900), is_active: i >= removed }
+    state.labelers.insert(("pets", "other{i}"), other)
+  }
+
+  blank = scored(right: 0, wrong: 0, real_votes: 0)
+  page = Page { id: "first", numbers: [0, 1, 2, 3, 4], held_until: Moment.from_ms(1) }
+  state.labelers.insert(("pets", "idle"), blank)
+  state.labelers.insert(("pets", "starting"), Labeler { ..blank, page })
+  state
+}
+
+test "the chance of a test follows a labeler's share of the items that need votes" {
+  set_time_limit(120s)
+  (removed, below_floor, one_in) = each((0, 0, 4), (3, 2, 8), (4, 4, 20), (9, 0, 20))
+  var state = late_in_a_project(removed, below_floor), tested = 0
+  for seed in 0..4_000 {
+    fresh = Fresh { page_id: "next", draw_seed: seed, order_seed: 0, now: Moment.from_ms(0) }
+    _ = pages.give_page(edit state, "bo", "pets", fresh)
+    page = state.labelers.get(("pets", "bo"))?.page else panic("there's work")
+    tests = page.numbers.count(number => state.item("pets", number).is_test())
+    expect tests <= 1
+    tested += tests
+    _ = state.labelers.update(("pets", "bo"), bo => { bo.page = none })
+  }
+
+  // Four standard deviations either way.
+  expected = 4_000 / one_in
+  expect (tested - expected).abs() <= 4 * (expected - expected / one_in).isqrt()
 }
