@@ -1,12 +1,10 @@
 # Notes
 
 ## Open questions
-- **Should tests be spread over a labeler's own share of the work?** Here half of them are spread
-  over every item that the labeler hasn't voted on, so in a team most of that half is never used.
-  With 10 labelers, 5,000 items and 40 tests, one who answered wrongly after their 12th page met one
-  more test, stayed `trusted`, and left 274 wrong labels. With 200 tests they were dropped, and left
-  none. Spreading over their likely share would test them more, but could leave no tests for work
-  that's reopened or uploaded later.
+- **Should a share allow for more than two votes an item?** Here it doesn't, so rule 9 wears thin if
+  items take many more. With 10 labelers, 5,000 items and 40 tests, each met 12 to 17 tests in the
+  later half of their pages when items took about one vote, 4 to 11 when all took five, and mostly
+  1 or 2 when all took ten. Using the votes that the project's items have taken so far would mend it.
 - **May strangers use the server?** Here anyone who can reach it may sign up, and nothing limits an
   account's total or its rate. One account's 100 projects can hold 4 GB of texts, and when memory is
   full every team's writes get 507. Sign-up by invitation, or a quota, would stop that.
@@ -25,6 +23,7 @@
 7. Only a project's manager sees its results or changes its items and labelers, and only its
    labelers vote. Its manager is never one of them.
 8. A labeler's scorecard counts their votes on that project's tests, each once, and nothing else.
+9. In a team that shares the work evenly, everyone keeps meeting tests in the later part of it.
 
 ## Other rules
 - Anyone may sign up, and a manager may add any member but themselves, without asking them. To
@@ -36,9 +35,13 @@
   it comes with a different answer, or gains or loses one, that's 409 `answer_differs`.
 - Labelers get 409 `not_ready` until the project has `trial_tests` tests.
 - Up to half of a page is tests during the trial. Then each page has one, until half of the tests
-  are used, and the rest are spread over all of the real items that the labeler hasn't voted on, even
-  those that others have settled. Someone who has answered every test goes on without any. Tests are
-  never given without real work.
+  are used. After that a page has one by chance, so that the rest are spread over the labeler's
+  share of the work, at nine real items to a page. Someone who has answered every test goes on
+  without any. Tests are never given without real work.
+- A share is found afresh for each new page, from the real items that are `needs_votes` and that the
+  labeler hasn't voted on, held or not. It's twice their number, divided by the labelers at work and
+  rounded up, but never more than their number. That's estimated from 200 texts picked at random.
+- A labeler is at work if they've answered a page, haven't been removed and aren't below the floor.
 - A page's size may say what README.md lists about its tests.
 - The floor is judged on at least `trial_tests` tests, and those still to come count as right.
 - Falling below the floor is final. A test's answer can't be corrected, so a wrong one counts

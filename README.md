@@ -68,8 +68,11 @@ A project has up to 50 categories, 200 labelers, and 20,000 texts of 2,000 bytes
 takes up to 10,000 texts in 32 MiB, and a manager may have 100 projects.
 
 Upload at least 2 × (`trial_tests` + the pages that one labeler will do) tests, so that every page
-has one. Once a labeler has seen half of the tests, the rest come slowly, and in a large team they
-may hardly be tested again.
+has one. Once a labeler has seen half of the tests, the rest are spread over their share of the work
+that's left. A share is only a forecast, so **tests can run out,** and a labeler then goes on
+untested. They run out early for someone who does much more than their share, or if items take many
+more than two votes. Remove a labeler who has stopped, or they still count as sharing the work.
+**Work that's uploaded or reopened later needs new tests.**
 
 ## How an item is decided
 

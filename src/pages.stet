@@ -7,11 +7,11 @@ import server/http { Request, Response, SignedIn }
 import server/rules
 import server/verbs { Verbs }
 import ./access { Labeling }
-import ./dealing { Unseen, Use }
+import ./dealing { Need, Remaining, Use }
 import ./item { Item }
 import ./panel { Panel, Vote }
 import ./state { database, is_scored, Page, Project, Opinion, State }
-import ./terms { Categories, Category, Name }
+import ./terms { Categories, Category, Name, Terms }
 
 // How long a page's items are kept from other labelers, so that two aren't asked where one would
 // do.
@@ -41,6 +41,7 @@ fn next_page(caller: SignedIn<Text>, request: Request, id: Str) -> Response {
   database.write(request, rules.caller(caller).ignore_idempotency_key(), (state, tx) => {
     fresh = Fresh {
       page_id: tx.new_id(),
+      schedule_seed: Random.below(Int.max_value()),
       draw_seed: Random.below(Int.max_value()),
       order_seed: Random.below(Int.max_value()),
       now: tx.now,
@@ -51,7 +52,7 @@ fn next_page(caller: SignedIn<Text>, request: Request, id: Str) -> Response {
 }
 
 // What a new page needs from outside the stored data.
-pub data Fresh { page_id: Text, draw_seed: Int, order_seed: Int, now: Moment }
+pub data Fresh { page_id: Text, schedule_seed: Int, draw_seed: Int, order_seed: Int, now: Moment }
 
 // secrecy.stet proves what this and `take_answers` give away, so put new logic in them, and not in
 // their handlers.
@@ -66,7 +67,10 @@ pub fn give_page(edit state: State, user_id: Str, id: Str, fresh: Fresh) -> Resp
   if labeling.labeler.page is some(page) { return show(state, labeling, page) }
 
   var rng = random.new(fresh.draw_seed)
-  numbers = choose_items(state, labeling, fresh.now, edit rng, fresh.order_seed)
+  numbers = choose_items(state, labeling, fresh.now, edit rng, fresh.order_seed, panel => {
+    tests_due(state, labeling, panel, fresh.schedule_seed)
+  })
+
   if numbers.is_empty() { return http.empty(204) }
 
   page = Page { id: fresh.page_id, numbers, held_until: fresh.now + hold_time }
@@ -77,7 +81,8 @@ pub fn give_page(edit state: State, user_id: Str, id: Str, fresh: Fresh) -> Resp
 fn has_work(state: State, labeling: Labeling, now: Moment) -> Bool {
   var rng = random.new(0)  // The seed decides which items are chosen, but not whether any are.
   labeling.labeler.page is not none
-    or not choose_items(state, labeling, now, edit rng, order_seed: 0).is_empty()
+    or not choose_items(state, labeling, now, edit rng, order_seed: 0, tests_wanted: _ => 0)
+      .is_empty()
 }
 
 fn show(state: State, labeling: Labeling, page: Page) -> Response {
@@ -91,6 +96,7 @@ fn choose_items(
   now: Moment,
   edit rng: Rng,
   order_seed: Int,
+  tests_wanted: pure fn(Panel) -> Size,
 ) -> List<Int> {
   claim fails
     == (state.items.count_by(it => it.tests, labeling.id) < labeling.project.terms.trial_tests)
@@ -129,24 +135,56 @@ fn choose_items(
     }
   }
 
-  (id, terms, labeler) = (labeling.id, labeling.project.terms, labeling.labeler)
+  id = labeling.id
   item_count = state.items.count_under(id)
-  test_count = state.items.count_by(it => it.tests, id)
-  if test_count < terms.trial_tests {
+  if state.items.count_by(it => it.tests, id) < labeling.project.terms.trial_tests {
     fail error.conflict("the manager hasn't finished uploading", code: "not_ready")
-  }
-
-  unseen = Unseen {
-    tests: test_count - labeler.card.answered,
-    real_items: item_count - test_count - labeler.real_votes,
   }
 
   panel = state.panel(id, labeling.project)
   held = held_items(state, id, now)
-  tests_wanted = dealing.tests_wanted(terms, labeler.card, unseen, edit rng)
-  dealing.deal(item_count, test_numbers(state, id), tests_wanted, edit rng, order_seed, number => {
+  wanted = tests_wanted(panel)
+  dealing.deal(item_count, test_numbers(state, id), wanted, edit rng, order_seed, number => {
     use_for(labeling.member, state.item(id, number), held.has(number), panel)
   })
+}
+
+// The share is found even if this page doesn't depend on it. Otherwise the wait would tell a
+// labeler that they're sure of a test, or have none left.
+fn tests_due(state: State, labeling: Labeling, panel: Panel, seed: Int) -> Size {
+  var rng = random.new(seed)
+  (id, terms, labeler) = (labeling.id, labeling.project.terms, labeling.labeler)
+  item_count = state.items.count_under(id)
+  test_count = state.items.count_by(it => it.tests, id)
+  unseen = item_count - test_count - labeler.real_votes
+  open_items = dealing.estimate_open(item_count, unseen, edit rng, number => {
+    need_for(labeling.member, state.item(id, number), panel)
+  })
+
+  remaining = Remaining {
+    tests: test_count - labeler.card.answered,
+    share: dealing.share(open_items, count_at_work(state, id, terms)),
+  }
+
+  dealing.tests_wanted(terms, labeler.card, remaining, edit rng)
+}
+
+fn need_for(member: Str, item: Item, panel: Panel) -> Need {
+  if item.is_test() or item.has_vote_by(member) { return :test_or_voted_on }
+  if panel.judge(item.votes).status is :needs_votes { :open } else { :settled }
+}
+
+// Every page has a real item, so whoever has answered one has a real vote.
+fn count_at_work(state: State, project_id: Str, terms: Terms) -> Size {
+  var count: Size = 0
+  for row in state.labelers.all().under(project_id) {
+    labeler = row.value()
+    if labeler.real_votes > 0 and labeler.is_active and not labeler.card.is_below_floor(terms) {
+      count += 1
+    }
+  }
+
+  count
 }
 
 fn test_numbers(state: State, project_id: Str) -> Set<Int> {

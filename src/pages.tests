@@ -205,7 +205,8 @@ test "a labeler below the floor gets no more work, even if they're added again" 
 type Stream = List<List<Text>>
 
 // Returns the pages that each labeler is sent, when they do all of the work. They call everything a
-// cat, which convinces nobody, so every item stays on offer to them all.
+// cat, which convinces nobody, so every item stays on offer to them all. Each is removed once
+// they've finished, so that all of it is the next one's share.
 fn streams(labelers: Size, items: Size, tests: Size, trial_tests: Size) -> List<Stream> {
   ann = sign_up("ann")
   terms = json.object().put("min_confidence", 99).put("vote_limit", 15).put("accuracy_floor", 0)
@@ -220,6 +221,7 @@ fn streams(labelers: Size, items: Size, tests: Size, trial_tests: Size) -> List<
       pages.push(texts)
     }
 
+    expect ann.delete("{project}/labelers/labeler{i}").status() == 204
     pages
   })
 }

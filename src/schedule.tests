@@ -179,7 +179,14 @@ test "the chance of a test follows a labeler's share of the items that need vote
   (removed, below_floor, one_in) = each((0, 0, 4), (3, 2, 8), (4, 4, 20), (9, 0, 20))
   var state = late_in_a_project(removed, below_floor), tested = 0
   for seed in 0..4_000 {
-    fresh = Fresh { page_id: "next", draw_seed: seed, order_seed: 0, now: Moment.from_ms(0) }
+    fresh = Fresh {
+      page_id: "next",
+      schedule_seed: seed,
+      draw_seed: 0,
+      order_seed: 0,
+      now: Moment.from_ms(0),
+    }
+
     _ = pages.give_page(edit state, "bo", "pets", fresh)
     page = state.labelers.get(("pets", "bo"))?.page else panic("there's work")
     tests = page.numbers.count(number => state.item("pets", number).is_test())
