@@ -1,5 +1,6 @@
 import json
 import random
+import tasks
 import server/scenarios { Reply, anonymous, as_user }
 import ./clients { new_project, sign_up, with_server }
 import ./main
@@ -84,5 +85,92 @@ test "the server doesn't start with an empty join code" {
   scenarios.run(main.main, autostart: false, () => {
     server = scenarios.start_command("JOIN_CODE=")
     expect server.wait_for_exit(10s) == 2 and server.stderr().contains("JOIN_CODE")
+  })
+}
+
+const join_code = "plum-tree-42"
+
+fn with_join_code(scene: fn()) {
+  scenarios.run(main.main, settings: ["JOIN_CODE={join_code}"], scene)
+}
+
+type Cut = Int where 0 <= it < join_code.size
+
+// As JSON.
+fn near_misses(cut: Cut, extra: Char) -> List<Text> {
+  (start, end) = (join_code[..cut], join_code[cut..])
+  texts: List<Text> = [
+    start,
+    join_code[cut + 1..],
+    "{start}{extra}{end}",
+    "{join_code}{extra}",
+    " {join_code}",
+    "{join_code}\n",
+    "{join_code}\0",
+    join_code.upper_ascii(),
+  ]
+
+  texts.map(text => json.quote(text)) + ["null", "true", "42", "[{json.quote(join_code)}]"]
+}
+
+test "no route makes an account for anything but the exact code" (cut: Cut, extra: Char) {
+  with_join_code(() => {
+    rows = scenarios.stored_rows()
+    for code in near_misses(cut, extra) {
+      body = `{"name":"cy","password":"a long password","code":` + code + "}"
+      for (method, pattern) in scenarios.served_routes() {
+        for path in scenarios.fill_in_path(pattern, ["cy"]) {
+          expect is_bad_code(anonymous().call(method, path, body)) == (path == "/join")
+        }
+      }
+    }
+
+    expect scenarios.stored_rows() == rows and try_to_log_in("cy").status() == 401
+    expect join_with("cy", join_code).status() == 200 and scenarios.stored_rows() != rows
+  })
+}
+
+test "a form needs the code too, and without it nobody learns that a name is taken" {
+  with_join_code(() => {
+    form = "name=cy&password=a+long+password"
+    expect is_bad_code(anonymous().post("/join", form, :form))
+    expect anonymous().post("/join", "{form}&code={join_code}", :form).status() == 200
+    expect is_bad_code(anonymous().post("/join", form, :form))
+  })
+}
+
+test "guesses are limited even if they come at once, and right codes and logins aren't" {
+  with_join_code(() => {
+    for i in 0..70 { expect join_with("member{i}", join_code).status() == 200 }
+    statuses = tasks.map_index(70, i => join_with("guesser{i}", "guess {i}").status())
+    expect statuses.sorted() == List.filled(60, 403) + List.filled(10, 429)
+
+    // If a right guess got in now, the limit wouldn't slow a guesser at all.
+    expect join_with("cy", join_code).status() == 429
+    expect try_to_log_in("member0").status() == 200
+    scenarios.wait(1m)
+    expect join_with("cy", join_code).status() == 200
+  })
+}
+
+test "the join code is in no reply, log or saved data" {
+  with_server(() => {
+    since = scenarios.checkpoint()
+    scenarios.start(["JOIN_CODE={join_code}"])
+    keyed = anonymous().with_header("idempotency-key", "one key")
+    replies = [
+      join_with("cy", join_code),
+      join_with("cy", join_code),
+      join_with("di", "{join_code}!"),
+      join_with("di@example.com", join_code),
+      keyed.post("/join", "name=di&password=a+long+password&code={join_code}", :form),
+      anonymous().post("/join", `{"code":"` + join_code),
+      anonymous().post("/join?code={join_code}", "name=ed&password=a+long+password", :form),
+    ]
+
+    expect replies.map(reply => reply.status()) == [200, 409, 403, 400, 200, 400, 403]
+    expect replies.all(reply => not reply.contains(join_code))
+    expect not since.was_logged(join_code) and not since.output().contains(join_code)
+    expect scenarios.count_writes_containing(join_code) == 0
   })
 }
