@@ -5,9 +5,6 @@
   items take many more. With 10 labelers, 5,000 items and 40 tests, each met 12 to 17 tests in the
   later half of their pages when items took about one vote, 4 to 11 when all took five, and mostly
   1 or 2 when all took ten. Using the votes that the project's items have taken so far would mend it.
-- **May strangers use the server?** Here anyone who can reach it may sign up, and nothing limits an
-  account's total or its rate. One account's 100 projects can hold 4 GB of texts, and when memory is
-  full every team's writes get 507. Sign-up by invitation, or a quota, would stop that.
 
 ## What must always hold
 1. Nobody labels the same item twice.
@@ -24,10 +21,15 @@
    labelers vote. Its manager is never one of them.
 8. A labeler's scorecard counts their votes on that project's tests, each once, and nothing else.
 9. In a team that shares the work evenly, everyone keeps meeting tests in the later part of it.
+10. While a join code is set, nobody gets an account without it. It's in no reply, log or saved data.
 
 ## Other rules
-- Anyone may sign up, and a manager may add any member but themselves, without asking them. To
-  anyone else, a project's routes answer 404. Accounts, projects and items can't be deleted.
+- The join code is checked before the name and the password are judged, so without it a name that's
+  taken gets `bad_code` too. A `code` that isn't text is a wrong one.
+- A client address may send 60 wrong or missing codes at once, and then one a minute. Past that its
+  sign-ups get 429, even with the right code. A restart forgets the count.
+- A manager may add any member but themselves, without asking them. To anyone else, a project's
+  routes answer 404. Accounts, projects and items can't be deleted.
 - A name can't have an @ after its first character, as an email address does. That's 400 `bad_name`.
   An account that already has such a name can log in and manage, but can't be added as a labeler.
 - An upload is saved whole or not at all.

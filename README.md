@@ -36,11 +36,19 @@ curl -s -H "$ann" $project/export
 {"labeled":[{"id":0,"text":"Cheap watches","status":"labeled","label":"spam","best_guess":"spam","confidence":68.75,"votes":1}],"unresolved":[]}
 ```
 
+**Set `JOIN_CODE` whenever someone that you don't trust can reach the server.** Without it anyone may
+sign up, and **members have no quota:** one account can hold 4 GB of texts, and when memory is full
+every team's writes get 507. With it, a sign-up needs a `code` that equals it exactly, or gets 403
+`bad_code`. Choose one that's long and random, since guesses are limited only for each client
+address. Logging in never needs it, so setting or changing it leaves existing accounts as they are.
+If it's set but empty, the server doesn't start.
+
 ## Routes
 
 | Route | Who | What it does |
 |-|-|-|
-| `POST /join`, `POST /login` | anyone | Takes `{name, password}`, and returns a `token`. `POST /logout` ends it |
+| `POST /join` | anyone | Takes `{name, password}`, with the `code` if there is one, and returns a `token` |
+| `POST /login` | anyone | Takes `{name, password}`, and returns a `token`. `POST /logout` ends it |
 | `GET /projects` | a member | Lists the projects that they're `managing` and `labeling` |
 | `POST /projects` | a member | Takes `{name, categories, terms}`, and makes them its manager |
 | `POST /projects/:id/items` | manager | Takes `{items: [{text, answer}]}`, and returns their `ids`. An item with an `answer` is a test |
@@ -166,6 +174,8 @@ they cover which texts are dealt, or how long a reply takes.
 - That dealing a page looks at the same items however many tests it gets, or its labeler has left,
   and that the built server is as quick with a test as without. Nothing checks how long an answer
   takes to save.
+- That only the exact join code makes an account, that guesses are limited, and that the code is in
+  no reply, log or saved data. It's proved just that `POST /join` makes that check first.
 - That any name which can sign up can be added to a project.
 - That no request without a body stores more than a short row or two.
 - That only the manager sees results, and that teams are kept apart.

@@ -6,5 +6,7 @@ limits src/main.stet
   may read $BACKUP_SENT
   // `including` lets an operator link a subfolder to another disk, which they name in MORE_DATA.
   may edit ($DATA or data) including $MORE_DATA
+  // So no other module can put the join code in a reply, the log or the store.
+  only src/access may use settings.Secret.expose
   // That would let a route skip the proofs of `State.rules`.
   nobody may use saved_state.Tx.skip_proof

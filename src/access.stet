@@ -1,7 +1,42 @@
 // Who may do what. A handler gets at a project only through one of these checks. To anyone else,
 // the project doesn't exist.
 import error
+import settings
+import sha256
+import server/account
+import server/http { Request }
+import server/rate
 import ./state { Labeler, Project, State }
+
+// What it takes to sign up. If there's no secret, anyone may.
+pub type JoinCode { secret: settings.Secret? }
+
+pub fn JoinCode.from_settings() -> JoinCode {
+  is_set = Env.names().has("JOIN_CODE")  // To `settings.has`, an empty one isn't set.
+  secret = settings.secret("JOIN_CODE")
+  if is_set and secret is none { fail settings.invalid("JOIN_CODE", "is set, but empty") }
+  JoinCode { secret }
+}
+
+// For each client address, so that a guesser doesn't shut out everyone else.
+const wrong_codes = rate.Rate { name: "wrong_join_codes", n: 60, per: 1h, burst: 60 }
+
+pub fn JoinCode.check(self, request: Request) {
+  secret = @secret else return
+  source = "{request.source()}"
+  receipt =
+    rate.try_charge(wrong_codes, source, 1) else fail rate.over_limit_error(wrong_codes, source)
+  if has_code(request, secret) { return rate.refund(wrong_codes, take receipt) }
+
+  rate.commit(take receipt)
+  fail error.forbidden("the join code is wrong or missing", code: "bad_code")
+}
+
+// A code that isn't text is just wrong. Comparing hashes keeps even the right one's length hidden.
+fn has_code(request: Request, secret: settings.Secret) -> Bool {
+  sent = account.text_in(request, "code") catch _ { return false }
+  sha256.constant_time_eq(sha256.sha256(sent), sha256.sha256(secret.expose()))
+}
 
 pub check Managing { pub id: Text, pub project: Project }
 

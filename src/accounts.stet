@@ -1,8 +1,10 @@
 // Signing up, logging in and logging out.
 import error
+import settings
 import server/http { Anyone, NoLimit, Request, Response, SignedIn }
 import server/members
 import server/verbs { Verbs }
+import ./access { JoinCode }
 import ./state { database }
 
 pub fn add_routes(edit router: http.Router<Text>) {
@@ -17,7 +19,12 @@ pub fn add_routes(edit router: http.Router<Text>) {
 
 // server/members limits the rate of these two itself.
 fn join(_: Anyone<NoLimit>, request: Request) -> Response {
-  members.sign_up_and_log_in(request, members.login_in(request, "name"), database, (_, member) => {
+  // The code comes first, or a stranger could find which names are taken.
+  claim before members.sign_up_and_log_in(_, _, _, _) { JoinCode.check returned _ }
+
+  login = members.login_in(request, "name")
+  settings.Given<JoinCode>.get().check(request)
+  members.sign_up_and_log_in(request, login, database, (_, member) => {
     // A manager can't find a member by an unconfirmed address, and this server sends no mail.
     if member.unconfirmed {
       fail error.bad_request("a name can't be an email address", code: "bad_name")

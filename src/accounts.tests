@@ -115,6 +115,7 @@ fn near_misses(cut: Cut, extra: Char) -> List<Text> {
 
 test "no route makes an account for anything but the exact code" (cut: Cut, extra: Char) {
   with_join_code(() => {
+    expect join_with("ann", join_code).status() == 200
     rows = scenarios.stored_rows()
     for code in near_misses(cut, extra) {
       body = `{"name":"cy","password":"a long password","code":` + code + "}"
