@@ -172,8 +172,9 @@ they cover which texts are dealt, or how long a reply takes.
 - That a labeler above the floor is sent the same bytes whether they got a test right or wrong, and,
   in a project that fits on one page, whichever of its texts are the tests.
 - That dealing a page looks at the same items however many tests it gets, or its labeler has left,
-  and that the built server is as quick with a test as without. Nothing checks how long an answer
-  takes to save.
+  and that the sample behind a share is the same whatever it finds.
+- That the built server deals a page, and saves its answers, about as quickly with a test as
+  without. That's timed for one labeler in a large project, and would miss a slight difference.
 - That only the exact join code makes an account, that guesses are limited, and that the code is in
   no reply, log or saved data. It's proved just that `POST /join` makes that check first.
 - That any name which can sign up can be added to a project.

@@ -1,5 +1,5 @@
-// Times each page that the built server deals to a labeler. If those with a test were slower, a
-// labeler could tell when it's safe not to try.
+// Times each page that the built server deals to a labeler, and each answer. If those with a test
+// were slower or quicker, a labeler could learn when it's safe not to try.
 import exec
 import json
 import web
@@ -8,7 +8,7 @@ import ./built { Created, NewItem, Page, sign_up, start }
 const item_count = 20_000
 const test_count = 100
 
-data Timed { has_test: Bool, wait: Duration }
+data Timed { has_test: Bool, page_wait: Duration, answer_wait: Duration }
 
 fn new_item(number: Int) -> NewItem {
   if number < test_count {
@@ -23,13 +23,28 @@ fn time_pages(labeler: web.Client, id: Str) -> List<Timed> {
   loop {
     asked = Clock.monotonic()
     reply = labeler.request("/projects/{id}/pages", web.Request { method: "POST" })
-    wait = Clock.monotonic() - asked
+    page_wait = Clock.monotonic() - asked
     if reply.status == 204 { return pages }
     page = json.decode<Page>(reply.body)
-    pages.push(Timed { has_test: page.texts.any(text => text.starts_with("test")), wait })
     labels = json.object().put("labels", List.filled(page.texts.size, "cat")).finish()
+    answered = Clock.monotonic()
     _ = labeler.post("/projects/{id}/pages/{page.id}/labels", :json(labels))
+    answer_wait = Clock.monotonic() - answered
+    has_test = page.texts.any(text => text.starts_with("test"))
+    pages.push(Timed { has_test, page_wait, answer_wait })
   }
+}
+
+// Pairs each page that had a test with each that had none.
+fn check_alike(pages: [Timed], what: Str, wait: fn(Timed) -> Duration) {
+  tested = pages.filter(page => page.has_test).map(page => wait(page))
+  untested = pages.filter(page => not page.has_test).map(page => wait(page))
+  slower = tested.sum(one => untested.count(other => one > other))
+  percent = 100 * slower / (tested.size * untested.size)
+  Console.print("{what} with a test was the slower in {percent}% of pairs")
+
+  // Five standard deviations either way. A busy machine slows both kinds alike.
+  if not (30 <= percent <= 70) { panic("the wait for {what} says whether it has a test") }
 }
 
 fn main() {
@@ -45,15 +60,8 @@ fn main() {
 
   // The first 42 pages all have tests. The other 50 tests fall at random among some 2,000 pages.
   pages = time_pages(labeler, id)[42..]
-  (tested, untested) =
-    (pages.filter(page => page.has_test), pages.filter(page => not page.has_test))
-  slower = tested.sum(page => untested.count(other => page.wait > other.wait))
-  percent = 100 * slower / (tested.size * untested.size)
-
-  // Five standard deviations either way. A busy machine slows both kinds alike.
-  if not (30 <= percent <= 70) {
-    panic("a page with a test was the slower in {percent}% of pairs")
-  }
+  check_alike(pages, "a page", page => page.page_wait)
+  check_alike(pages, "the answer to a page", page => page.answer_wait)
 
   if exec.stop(server, :term, 10s) is not :exited(0) { panic("the server didn't stop cleanly") }
 }
