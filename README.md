@@ -144,10 +144,11 @@ saved:
 - A real item is chosen for a page only while it needs votes and nobody holds it. One that does, and
   that the labeler hasn't voted on, is left off only if the page is full. That the route then saves
   just those items, and holds them for 15 minutes, is only tested.
-- The function that draws a page takes as many tests as it's asked for, unless they've run out or
-  would be over half of it. The one that sets that number follows the schedule in NOTES.md for the
-  trial and for the first half of the tests. That the route gives it the right counts and the list
-  of tests, and how the later tests are spread, are only tested.
+- A page is chosen with as many tests as are wanted, unless they'd be over half of it, or the
+  labeler has answered all of the project's others.
+- The function that says how many are wanted follows the schedule in NOTES.md for the trial and for
+  the first half of the tests, and the one for a share follows its formula. That the route uses them
+  with the right counts, and how the later tests are spread, are only tested.
 - Answers are accepted exactly when a labeler who may vote names their own page, and a category for
   each of its items. Each is saved as their vote on the item in that position. That a page's texts
   are shown in the same order is only tested.
@@ -168,7 +169,9 @@ they cover which texts are dealt, or how long a reply takes.
   labelers, labels called 95% sure are right at least that often.
 - The whole server, against a plain model of its pages, holds and exports.
 - That in what labelers are sent, a test is equally likely in each position, and tests keep coming
-  to the end for a labeler who is given every item.
+  to the end, both for a labeler who is given every item and in teams of up to 12.
+- That the chance of a later test follows the labeler's share. That covers who is at work, and the
+  estimate of how many items need votes.
 - That a labeler above the floor is sent the same bytes whether they got a test right or wrong, and,
   in a project that fits on one page, whichever of its texts are the tests.
 - That dealing a page looks at the same items however many tests it gets, or its labeler has left,

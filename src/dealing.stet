@@ -105,11 +105,35 @@ pub fn deal(
     }
   }
 
+  // It has as many tests as were asked for, unless they've run out or would be over half of it.
+  spec tests = result.count(number => all_tests.has(number))
+  claim every number in 0..item_count {
+    if result.has(number) or all_tests.has(number) { look(use_of, number) returns _ }
+  }
+
+  claim if every number in result { all_tests.has(number) == (use_of(number) is :test) } {
+    tests <= test_count
+      and 2 * tests <= result.size
+      and if tests < test_count and 2 * tests < result.size {
+        every number in 0..item_count {
+          if all_tests.has(number) and use_of(number) is :test { result.has(number) }
+        }
+      }
+  }
+
   hand = draw(item_count, all_tests, test_count, edit rng, use_of)
+  spec tests_drawn = hand.tests.size
+  spec are_listed = (every n in hand.tests { all_tests.has(n) })
+    and every n in hand.real { not all_tests.has(n) }
+  prove if are_listed { hand.tests.count(n => all_tests.has(n)) == tests_drawn }
+  prove if are_listed { hand.real.count(n => all_tests.has(n)) == 0 }
   drawn = hand.tests + hand.real
   prove drawn.all_distinct(n => n)
   page = mix(drawn, order_seed)
   proof mixes_alike(page, drawn, order_seed)
+  prove if are_listed { drawn.count(n => all_tests.has(n)) == tests_drawn }
+  prove if are_listed { page.count(n => all_tests.has(n)) == tests_drawn }
+  prove if every n in page { all_tests.has(n) == (use_of(n) is :test) } { are_listed }
   page
 }
 
@@ -128,6 +152,9 @@ pub proof fn mixes_alike(a: [Int], b: [Int], seed: Int) {
 
   if is_permutation(a, b) { permutation_sorted(a.sorted(), b.sorted(), (x, y) => x < y) }
 }
+
+// A claim can say that a call returns only of a named function.
+fn look(use_of: pure fn(Int) -> Use, number: Int) -> Use { use_of(number) }
 
 fn draw(
   item_count: Size,
@@ -157,6 +184,13 @@ fn draw(
     }
   }
 
+  // It has looked at every test, and at all that it took.
+  claim every number in 0..item_count {
+    if all_tests.has(number) or result.tests.has(number) or result.real.has(number) {
+      look(use_of, number) returns _
+    }
+  }
+
   var order = List.filled_by(item_count, number => number)
   rng.shuffle(edit order)
   prove every n in order { 0 <= n < item_count }
@@ -167,6 +201,10 @@ fn draw(
   for at, number in order {
     invariant every n in tests { 0 <= n < item_count and use_of(n) is :test }
     invariant every n in real { 0 <= n < item_count and use_of(n) is :real }
+    invariant every n in order[..at] {
+      if all_tests.has(n) or tests.has(n) or real.has(n) { look(use_of, n) returns _ }
+    }
+
     invariant tests.size <= test_count and real.size <= page_size
     invariant every n in tests { order[..at].has(n) }
     invariant every n in real { order[..at].has(n) }
@@ -186,7 +224,7 @@ fn draw(
     // Every test is looked at, wanted or not. Otherwise a labeler could tell from the wait whether
     // their page has one, or whether any are left.
     if real.size == page_size and not all_tests.has(number) { continue }
-    match use_of(number) {
+    match look(use_of, number) {
       :test => if tests.size < test_count { tests.push(number) }
       :real => if real.size < page_size { real.push(number) }
       :neither => {}

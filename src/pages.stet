@@ -135,6 +135,21 @@ fn choose_items(
     }
   }
 
+  // It has as many tests as are wanted, unless another would be over half of it, or the labeler has
+  // answered all of the project's other tests.
+  claim if succeeds and tests_wanted(state.panel(labeling.id, labeling.project)) returns due {
+    tests = result.count(number => state.items.row((labeling.id, number))?.answer is not none)
+    tests <= due
+      and 2 * tests <= result.size
+      and if tests < due and 2 * tests < result.size {
+        every number in 0..state.items.count_under(labeling.id) {
+          if state.items.row((labeling.id, number)) is some(item) and item.answer is not none {
+            result.has(number) or item.votes.any(vote => vote.labeler == labeling.member)
+          }
+        }
+      }
+  }
+
   id = labeling.id
   item_count = state.items.count_under(id)
   if state.items.count_by(it => it.tests, id) < labeling.project.terms.trial_tests {
@@ -144,9 +159,18 @@ fn choose_items(
   panel = state.panel(id, labeling.project)
   held = held_items(state, id, now)
   wanted = tests_wanted(panel)
-  dealing.deal(item_count, test_numbers(state, id), wanted, edit rng, order_seed, number => {
+  all_tests = test_numbers(state, id)
+  page = dealing.deal(item_count, all_tests, wanted, edit rng, order_seed, number => {
     use_for(labeling.member, state.item(id, number), held.has(number), panel)
   })
+
+  prove every n in page {
+    all_tests.has(n) == (use_for(labeling.member, state.item(id, n), held.has(n), panel) is :test)
+  }
+
+  prove page.count(n => all_tests.has(n))
+    == page.count(n => state.items.row((id, n))?.answer is not none)
+  page
 }
 
 // The share is found even if this page doesn't depend on it. Otherwise the wait would tell a
@@ -189,7 +213,7 @@ fn count_at_work(state: State, project_id: Str, terms: Terms) -> Size {
 
 fn test_numbers(state: State, project_id: Str) -> Set<Int> {
   claim every number: Int {
-    if state.items.row((project_id, number))?.answer is not none { result.has(number) }
+    result.has(number) == (state.items.row((project_id, number))?.answer is not none)
   }
 
   Set.of(state.items.all_with_key(it => it.tests, project_id).keys().map(key => key.1))
@@ -206,7 +230,7 @@ fn use_for(member: Str, item: Item, is_held: Bool, panel: Panel) -> Use {
     result is not :real
   }
 
-  claim if result is :test { item.answer is not none }
+  claim (result is :test) == (item.answer is not none and not item.has_vote_by(member))
 
   if item.has_vote_by(member) { return :neither }
   if item.is_test() { return :test }

@@ -109,6 +109,16 @@ test "labelers who never ask for a page don't hurry the tests of one who does" {
   })
 }
 
+test "pages have all the tests that they should, whichever upload those came in" {
+  set_time_limit(120s)
+  with_server(() => {
+    team = Team(1, `{"trial_tests":100}`)
+    for from in 0..1_500 by 500 { team.upload(items: 400, tests: 100, from) }
+    tests = team.take_turns((_, _) => false)[0]
+    expect tests == List.filled(20, 5) + List.filled(123, 1)
+  })
+}
+
 type TeamSize = Int where 1 <= it <= 12
 type IdleCount = Int where 0 <= it <= 12
 type PagesEach = Int where 30 <= it <= 45
