@@ -105,12 +105,13 @@ pub fn deal(
     }
   }
 
-  // It has as many tests as were asked for, unless they've run out or would be over half of it.
-  spec tests = result.count(number => all_tests.has(number))
+  // `use_of` may panic, so a caller's proof can rely only on the calls that were made.
   claim every number in 0..item_count {
     if result.has(number) or all_tests.has(number) { look(use_of, number) returns _ }
   }
 
+  // It has as many tests as were asked for, unless they've run out or would be over half of it.
+  spec tests = result.count(number => all_tests.has(number))
   claim if every number in result { all_tests.has(number) == (use_of(number) is :test) } {
     tests <= test_count
       and 2 * tests <= result.size
@@ -132,7 +133,6 @@ pub fn deal(
   page = mix(drawn, order_seed)
   proof mixes_alike(page, drawn, order_seed)
   prove if are_listed { drawn.count(n => all_tests.has(n)) == tests_drawn }
-  prove if are_listed { page.count(n => all_tests.has(n)) == tests_drawn }
   prove if every n in page { all_tests.has(n) == (use_of(n) is :test) } { are_listed }
   page
 }
@@ -153,7 +153,7 @@ pub proof fn mixes_alike(a: [Int], b: [Int], seed: Int) {
   if is_permutation(a, b) { permutation_sorted(a.sorted(), b.sorted(), (x, y) => x < y) }
 }
 
-// A claim can say that a call returns only of a named function.
+// This has a name because a claim can't say that a closure `returns`.
 fn look(use_of: pure fn(Int) -> Use, number: Int) -> Use { use_of(number) }
 
 fn draw(

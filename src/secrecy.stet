@@ -90,7 +90,6 @@ pub fn a_page_marks_no_test(
 
   prove identical(one.texts, other.texts) and identical(one.projects, other.projects)
   prove (in_one is :refused(_)) == (in_other is :refused(_))
-  prove if in_one is :refused(_) { identical(in_one, in_other) }
   proof_only(identical(in_one, in_other))
 }
 
