@@ -17,6 +17,7 @@ import ./projects
 import ./results
 import ./secrecy
 import ./state { database }
+import ./test_list
 import ./uploads
 
 fn add_routes(edit router: http.Router<Text>) {
@@ -26,6 +27,7 @@ fn add_routes(edit router: http.Router<Text>) {
   uploads.add_routes(edit router)
   pages.add_routes(edit router)
   results.add_routes(edit router)
+  test_list.add_routes(edit router)
   router.health("/healthz", () => true)
 }
 

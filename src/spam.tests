@@ -1,0 +1,48 @@
+// A small project whose manager, Ann, got two answers wrong. Items 0 to 4 are real. Items 5 to 9
+// are tests, all uploaded as spam, though 8 and 9 are really ham.
+import json { Json }
+import server/scenarios { Reply, TestClient }
+import ./clients { hire, sign_up, work_once }
+
+pub data Team { path: Text, ann: TestClient, bo: TestClient, cy: TestClient }
+
+// Nobody has taken a page yet.
+pub fn Team.before_work(vote_limit: Int = 5) -> Team {
+  ann = sign_up("ann")
+  terms =
+    json.object().put("trial_tests", 5).put("min_confidence", 80).put("vote_limit", vote_limit)
+  new = json.object().put("name", "Mail").put("categories", ["spam", "ham"]).object("terms", terms)
+  path = "/projects/{ann.post("/projects", new.finish()).text_at("id")}"
+  team = Team { path, ann, bo: hire(ann, path, "bo"), cy: hire(ann, path, "cy") }
+  expect team.upload([0, 1, 2, 3, 4]).status() == 200
+  expect team.upload([5, 6, 7, 8, 9], "spam").status() == 200
+  team
+}
+
+// Bo was right about every test, and is below the floor. Cy then called it all spam, and is
+// trusted.
+pub fn Team.new(vote_limit: Int = 5) -> Team {
+  team = Team.before_work(vote_limit)
+  expect work_once(team.bo, team.path, as_bo).size == 10
+  expect work_once(team.cy, team.path, _ => "spam").size == 10
+  team
+}
+
+pub fn texts(numbers: [Int]) -> List<Text> { numbers.map(number => "text {number.zero_pad(2)}") }
+
+pub fn as_bo(text: Str) -> Text {
+  if texts([5, 6, 7]).has(text) { "spam" } else { "ham" }
+}
+
+data Sent is Json { text: Text, answer: Text? }
+
+pub fn Team.upload(self, numbers: [Int], answer: Str? = none) -> Reply {
+  items = texts(numbers).map(text => Sent { text, answer })
+  @ann.post("{@path}/items", json.object().put("items", items).finish())
+}
+
+pub fn Team.tests(self) -> Reply { @ann.get("{@path}/tests") }
+
+pub fn ids(reply: Reply, list: Str) -> List<Int> {
+  List.filled_by(reply.int_at("{list}.size"), at => reply.int_at("{list}.{at}.id"))
+}
