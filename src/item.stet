@@ -1,5 +1,5 @@
-// An item's votes, and its answer if it's a test. Its text is stored apart, so that the code that
-// shows a text to a labeler has nothing else in hand.
+// An item's kind and its votes. Its text is stored apart, so that the code that shows a text to a
+// labeler has nothing else in hand.
 import server/store
 import ./panel { Vote }
 import ./terms { Category }
@@ -7,25 +7,52 @@ import ./terms { Category }
 pub type ItemText = Text
   where it.size <= 2_000 and not it.is_blank(), "must have some text, and at most 2,000 bytes"
 
+// A real item is unsettled, which leaves it to its votes.
+pub type Kind = unsettled | test(answer: Category)
+
 // Votes are in the order that they arrived.
-pub type Item { pub readonly answer: Category?, pub readonly votes: List<Vote> = [] }
+pub type Item { pub readonly kind: Kind, pub readonly votes: List<Vote> = [] }
   // Nobody labels the same item twice.
   // allow(slow-guard): an item has at most one vote from each of a project's 200 labelers.
   claim every vote in @votes { @votes.count(other => other.labeler == vote.labeler) == 1 }
 
-pub Item is store.Row
 pub Item is Equal
 
-pub fn Item.new(answer: Category?) -> Item { Item { answer } }
+pub Item is store.Row {
+  version = 2
+  fn upgrade(take old: ItemV1) -> Item {
+    Item { kind: Kind.uploaded_with(old.answer), votes: old.votes }
+  }
+}
 
-pub fn Item.is_test(self) -> Bool { @answer is not none }
+// An item as it was first saved, when one with an answer was a test.
+type ItemV1 { answer: Category?, votes: List<Vote> = [] }
+  // allow(slow-guard): as for Item.
+  claim every vote in @votes { @votes.count(other => other.labeler == vote.labeler) == 1 }
+
+pub ItemV1 is store.Row
+
+pub fn Kind.uploaded_with(answer: Category?) -> Kind {
+  if answer is some(category) { :test(category) } else { :unsettled }
+}
+
+pub fn Item.new(answer: Category?) -> Item { Item { kind: Kind.uploaded_with(answer) } }
+
+pub fn Item.is_real(self) -> Bool { @kind is :unsettled }
+
+pub fn Item.is_test(self) -> Bool { @kind is :test(_) }
+
+// What its votes are scored against, if they're scored at all.
+pub fn Item.answer(self) -> Category? {
+  if @kind is :test(answer) { answer } else { none }
+}
 
 pub fn Item.has_vote_by(self, labeler: Str) -> Bool { @votes.any(vote => vote.labeler == labeler) }
 
 pub fn Item.add_vote(edit self, vote: Vote) {
   require not @has_vote_by(vote.labeler)
 
-  claim @votes == old @votes + [vote] and @answer == old @answer
+  claim @votes == old @votes + [vote] and @kind == old @kind
 
   @votes.push(vote)
 }

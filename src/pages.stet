@@ -116,7 +116,7 @@ fn choose_items(
 
   // A test is never a page by itself.
   claim if succeeds and result.size == 1 {
-    state.items.row((labeling.id, result[0]))?.answer is none
+    state.items.row((labeling.id, result[0]))?.is_real() != false
   }
 
   // A real item is given only while it needs votes and nobody holds it. And one that does is never
@@ -124,7 +124,7 @@ fn choose_items(
   claim if succeeds {
     every number in 0..state.items.count_under(labeling.id) {
       if state.items.row((labeling.id, number)) is some(item)
-          and item.answer is none
+          and item.is_real()
           and not item.has_vote_by(labeling.member) {
         if state.panel(labeling.id, labeling.project).judge(item.votes) returns verdict {
           is_wanted =
@@ -138,12 +138,12 @@ fn choose_items(
   // It has as many tests as are wanted, unless another would be over half of it, or the labeler has
   // answered all of the project's other tests.
   claim if succeeds and tests_wanted(state.panel(labeling.id, labeling.project)) returns due {
-    tests = result.count(number => state.items.row((labeling.id, number))?.answer is not none)
+    tests = result.count(number => state.items.row((labeling.id, number))?.is_test() == true)
     tests <= due
       and 2 * tests <= result.size
       and if tests < due and 2 * tests < result.size {
         every number in 0..state.items.count_under(labeling.id) {
-          if state.items.row((labeling.id, number)) is some(item) and item.answer is not none {
+          if state.items.row((labeling.id, number)) is some(item) and item.is_test() {
             result.has(number) or item.votes.any(vote => vote.labeler == labeling.member)
           }
         }
@@ -169,7 +169,7 @@ fn choose_items(
   }
 
   prove page.count(n => all_tests.has(n))
-    == page.count(n => state.items.row((id, n))?.answer is not none)
+    == page.count(n => state.items.row((id, n))?.is_test() == true)
   page
 }
 
@@ -213,7 +213,7 @@ fn count_at_work(state: State, project_id: Str, terms: Terms) -> Size {
 
 fn test_numbers(state: State, project_id: Str) -> Set<Int> {
   claim every number: Int {
-    result.has(number) == (state.items.row((project_id, number))?.answer is not none)
+    result.has(number) == (state.items.row((project_id, number))?.is_test() == true)
   }
 
   Set.of(state.items.all_with_key(it => it.tests, project_id).keys().map(key => key.1))
@@ -224,13 +224,13 @@ fn use_for(member: Str, item: Item, is_held: Bool, panel: Panel) -> Use {
     every vote in item.votes { vote.labeler != member }
   }
 
-  claim if item.answer is none and not is_held and not item.has_vote_by(member) {
+  claim if item.is_real() and not is_held and not item.has_vote_by(member) {
     (result is :real) == (panel.judge(item.votes).status is :needs_votes)
   } else {
     result is not :real
   }
 
-  claim (result is :test) == (item.answer is not none and not item.has_vote_by(member))
+  claim (result is :test) == (item.is_test() and not item.has_vote_by(member))
 
   if item.has_vote_by(member) { return :neither }
   if item.is_test() { return :test }
@@ -372,12 +372,12 @@ fn save_votes(edit state: State, labeling: Labeling, page: Page, labels: [Catego
 
     // allow(slow-guard): this check for a second vote is wanted, and reads at most 200 votes.
     item.add_vote(Vote { labeler: labeling.member, said })
-    match item.answer {
+    match item.answer() {
       some(truth) => labeler.card.record(truth, said)
       none => labeler.real_votes += 1
     }
 
-    spec opinions = opinions + [Opinion { answer: item.answer, said }]
+    spec opinions = opinions + [Opinion { answer: item.answer(), said }]
     state.items.put((labeling.id, number), item)
   }
 

@@ -20,12 +20,12 @@ data Judged { number: Int, verdict: Verdict }
 fn judge_all(state: State, managing: Managing) -> List<Judged> {
   claim every entry in result {
     state.items.row((managing.id, entry.number)) is some(item)
-      and item.answer is none
+      and item.is_real()
       and entry.verdict == state.panel(managing.id, managing.project).judge(item.votes)
   }
 
   claim every number: Int {
-    if state.items.row((managing.id, number)) is some(item) and item.answer is none {
+    if state.items.row((managing.id, number)) is some(item) and item.is_real() {
       result.any(entry => entry.number == number)
     }
   }
@@ -35,7 +35,7 @@ fn judge_all(state: State, managing: Managing) -> List<Judged> {
   for row in state.items.all().under(managing.id) {
     prove state.items.row((managing.id, row.key().1)) == some(row.value())
     item = row.value()
-    if not item.is_test() {
+    if item.is_real() {
       judged.push(Judged { number: row.key().1, verdict: panel.judge(item.votes) })
     }
   }

@@ -128,7 +128,7 @@ pub data Opinion { answer: Category?, said: Category? }
 pub fn State.opinion(self, project_id: Str, number: Int, member: Str) -> Opinion {
   item = @items.get((project_id, number)) else return Opinion { answer: none, said: none }
   Opinion {
-    answer: item.answer,
+    answer: item.answer(),
     said: item.votes.first_where(vote => vote.labeler == member)?.said,
   }
 }
@@ -213,7 +213,7 @@ pub State is saved_state.Stored {
     manager_adds_items = items.all_changes(before.items, ((id, _), was, now) => {
       match (was, now) {
         (none, some(item)) => item.votes.is_empty() and before.is_manager(tx.user_id, id)
-        (some(old_item), some(item)) => item.answer == old_item.answer
+        (some(old_item), some(item)) => item.kind == old_item.kind
         (_, none) => false
       }
     })

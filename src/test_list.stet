@@ -17,8 +17,8 @@ data Tally { number: Int, answer: Category?, times: List<Int>, mistakes: Int }
 fn tally(number: Int, item: Item, category_count: Size) -> Tally {
   var times = List.filled(category_count, 0)
   for vote in item.votes { times[vote.said] += 1 }
-  mistakes = if item.answer is some(answer) { item.votes.size - times[answer] } else { 0 }
-  Tally { number, answer: item.answer, times, mistakes }
+  mistakes = if item.answer() is some(answer) { item.votes.size - times[answer] } else { 0 }
+  Tally { number, answer: item.answer(), times, mistakes }
 }
 
 fn tally_all(state: State, managing: Managing) -> List<Tally> {

@@ -4,7 +4,7 @@ import json { Json }
 import server/http { Request, Response, SignedIn }
 import server/verbs { Verbs }
 import ./access { Managing }
-import ./item { Item, ItemText }
+import ./item { Item, ItemText, Kind }
 import ./state { database, State }
 import ./terms { Name }
 
@@ -44,7 +44,7 @@ fn add_item(edit state: State, managing: Managing, new: NewItem, path: Str) -> I
   }
 
   if state.texts.find(it => it.text, (managing.id, new.text)) is some(((_, number), _)) {
-    if state.item(managing.id, number).answer != answer {
+    if state.item(managing.id, number).kind != Kind.uploaded_with(answer) {
       conflict =
         error.conflict("was already sent with another answer, or with none", code: "answer_differs")
       fail error.with_field(conflict, "{path}.text")
