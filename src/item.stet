@@ -47,6 +47,10 @@ pub fn Item.answer(self) -> Category? {
   if @kind is :test(answer) { answer } else { none }
 }
 
+pub fn Item.set_answer(edit self, answer: Category) {
+  if @is_test() { @kind = :test(answer) }
+}
+
 pub fn Item.has_vote_by(self, labeler: Str) -> Bool { @votes.any(vote => vote.labeler == labeler) }
 
 pub fn Item.add_vote(edit self, vote: Vote) {

@@ -11,6 +11,7 @@ import server/members
 import server/saved_state
 import ./access { JoinCode }
 import ./accounts
+import ./corrections
 import ./labelers
 import ./pages
 import ./projects
@@ -28,6 +29,7 @@ fn add_routes(edit router: http.Router<Text>) {
   pages.add_routes(edit router)
   results.add_routes(edit router)
   test_list.add_routes(edit router)
+  corrections.add_routes(edit router)
   router.health("/healthz", () => true)
 }
 

@@ -17,6 +17,7 @@ fn set_up_team(name: Str) -> Customer {
   labeler = hire(manager, project, "{name}_labeler")
   leaver = hire(manager, project, "{name}_leaver")
   _ = work_once(labeler, project, truth)
+  expect manager.put("{project}/items/30/answer", `{"answer":"cat"}`).status() == 204
   expect take_page(leaver, project) is not none
   Customer {
     people: [manager, labeler],
@@ -31,9 +32,11 @@ fn set_up_team(name: Str) -> Customer {
 test "each route keeps teams apart" {
   set_time_limit(5m)
 
-  // Names belong to the whole server, since one person may label for several teams.
+  // Names belong to the whole server, since one person may label for several teams. Both teams
+  // have the same categories, so neither owns an answer.
   access_test.run(with_server, set_up_team, [
     :shared_input("PUT /projects/:id/labelers/:name", "name"),
+    :shared_input("PUT /projects/:id/items/:item_id/answer", "answer"),
   ])
 }
 

@@ -44,6 +44,23 @@ pub fn Scorecard.record(edit self, truth: Category, said: Category) {
     == right_before.with_item_at(truth, @counts[truth][truth])
 }
 
+// Takes back what `record` added.
+pub fn Scorecard.forget(edit self, truth: Category, said: Category) {
+  claim @counts.size == (old @counts).size
+  claim every t in 0..@counts.size {
+    every s in 0..@counts.size {
+      @counts[t][s] == (old @counts)[t][s] - Int(t == truth and s == said)
+    }
+  }
+
+  spec right_before = List.filled_by(@counts.size, t => @counts[t][t])
+  @counts[truth][said] -= 1
+  @answered -= 1
+  if said != truth { @mistakes -= 1 }
+  prove List.filled_by(@counts.size, t => @counts[t][t])
+    == right_before.with_item_at(truth, @counts[truth][truth])
+}
+
 pub fn Scorecard.is_on_trial(self, terms: Terms) -> Bool { @answered < terms.trial_tests }
 
 // During the trial, the tests that are still to come count as right. So one early slip isn't fatal,

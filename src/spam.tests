@@ -41,6 +41,38 @@ pub fn Team.upload(self, numbers: [Int], answer: Str? = none) -> Reply {
   @ann.post("{@path}/items", json.object().put("items", items).finish())
 }
 
+pub fn Team.answer_path(self, number: Int) -> Text { "{@path}/items/{number}/answer" }
+
+pub fn Team.set_answer(self, number: Int, answer: Str) {
+  body = json.object().put("answer", answer).finish()
+  expect @ann.put(@answer_path(number), body).status() == 204
+}
+
+// One for each labeler, as in "bo trusted 1/5", which is one mistake in five tests.
+pub fn Team.standings(self) -> List<Text> {
+  listed = @ann.get("{@path}/labelers")
+  List.filled_by(listed.int_at("labelers.size"), at => {
+    (name, standing) =
+      (listed.text_at("labelers.{at}.name"), listed.text_at("labelers.{at}.standing"))
+    "{name} {standing} {listed.int_at("labelers.{at}.mistakes")}/{listed.int_at("labelers.{at}.tests")}"
+  })
+}
+
+// What the export says of an item, from its status on.
+pub fn Team.exported(self, number: Int) -> Text {
+  export = @ann.get("{@path}/export")
+  list = if ids(export, "labeled").has(number) { "labeled" } else { "unresolved" }
+  at = ids(export, list).find(number) else panic("that item isn't exported")
+  ["status", "label", "best_guess", "confidence", "votes"]
+    .map(field => export.json_at("{list}.{at}.{field}").replace(`"`, ""))
+    .join(" ")
+}
+
+// All that Ann can read.
+pub fn Team.everything(self) -> List<Text> {
+  ["", "/export", "/labelers", "/tests"].map(route => copy @ann.get("{@path}{route}").body)
+}
+
 pub fn Team.tests(self) -> Reply { @ann.get("{@path}/tests") }
 
 pub fn ids(reply: Reply, list: Str) -> List<Int> {

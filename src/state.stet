@@ -152,6 +152,32 @@ pub fn is_scored(was: Labeler, now: Labeler, opinions: [Opinion]) -> Bool {
     }
 }
 
+// Whether `now` is `was` with one vote moved from a test's old answer to its new one. Like
+// `is_scored`, this calls none of the code that it checks.
+pub fn is_rescored(
+  was: Scorecard,
+  now: Scorecard,
+  said: Category,
+  from: Category?,
+  to: Category?,
+) -> Bool {
+  size = was.counts.size
+  now.counts.size == size and every t in 0..size {
+    every s in 0..size {
+      now.counts[t][s] - was.counts[t][s]
+        == if s == said { Int(to == t) - Int(from == t) } else { 0 }
+    }
+  }
+}
+
+// Whether this change has altered the answer of a test that `member` had voted on.
+fn is_due_rescoring(before: State, after: State, project_id: Str, member: Str) -> Bool {
+  not after.items.all_changes(before.items, ((id, _), was, now) => {
+    (some(old_item), some(item)) = (was, now) else return true
+    id != project_id or item.answer() == old_item.answer() or not old_item.has_vote_by(member)
+  })
+}
+
 pub State is saved_state.Stored {
   keeps_members = true
 
@@ -191,15 +217,18 @@ pub State is saved_state.Stored {
       tx.keeps_rule("a manager can't be their own labeler", manager_is_no_labeler)
     proved require kept_manager_is_no_labeler
 
-    // So once someone is below the floor, they stay there.
+    // So someone who is below the floor can't work their way back.
     scorecards_are_kept = labelers.all_changes(before.labelers, ((id, member), was, now) => {
       was is none
         or was?.card == now?.card
         or (now is not none and member == tx.user_id and before.may_vote(member, id))
+        or (now is not none and is_due_rescoring(before, after, id, member))
     })
 
-    kept_scorecards_are_kept =
-      tx.keeps_rule("only a labeler's own answers change their scorecard", scorecards_are_kept)
+    kept_scorecards_are_kept = tx.keeps_rule(
+      "only a labeler's own answers, or a change to a test that they met, change their scorecard",
+      scorecards_are_kept,
+    )
     proved require kept_scorecards_are_kept
 
     manager_adds_texts = texts.all_changes(before.texts, ((id, _), was, _) => {
@@ -214,12 +243,13 @@ pub State is saved_state.Stored {
       match (was, now) {
         (none, some(item)) => item.votes.is_empty() and before.is_manager(tx.user_id, id)
         (some(old_item), some(item)) => item.kind == old_item.kind
+          or (item.is_real() == old_item.is_real() and before.is_manager(tx.user_id, id))
         (_, none) => false
       }
     })
 
     kept_manager_adds_items = tx.keeps_rule(
-      "only the manager adds an item, and its answer never changes",
+      "only the manager adds an item or changes its answer, and it stays real or a test",
       manager_adds_items,
     )
     proved require kept_manager_adds_items
@@ -249,7 +279,7 @@ pub State is saved_state.Stored {
     )
     proved require kept_votes_are_only_added
 
-    // The next four rules together make each scorecard the tally of its labeler's votes on tests.
+    // The next five rules together make each scorecard the tally of its labeler's votes on tests.
     pages_are_new_work = labelers.all_changes(before.labelers, ((id, member), was, now) => {
       some(page) = now?.page else return true
       was?.page == page
@@ -284,7 +314,8 @@ pub State is saved_state.Stored {
         opinions.all(opinion => opinion.said is not none)
           and is_scored(old_labeler, labeler, opinions)
       } else {
-        labeler.card == old_labeler.card and labeler.real_votes == old_labeler.real_votes
+        labeler.real_votes == old_labeler.real_votes
+          and (labeler.card == old_labeler.card or is_due_rescoring(before, after, id, member))
       }
     })
 
@@ -293,6 +324,31 @@ pub State is saved_state.Stored {
       pages_are_scored,
     )
     proved require kept_pages_are_scored
+
+    // No other item may change with it, or one rescoring could be passed off as two.
+    voters_are_rescored = items.all_changes(before.items, (key, was, now) => {
+      (some(old_item), some(item)) = (was, now) else return true
+      if item.answer() == old_item.answer() { return true }
+      items.all_changes(before.items, (other, _, _) => other == key)
+        and item.votes == old_item.votes
+        and item.votes.all(vote => {
+          before.labelers.get((key.0, vote.labeler)) is some(old_labeler)
+            and labelers.get((key.0, vote.labeler)) is some(labeler)
+            and is_rescored(
+              old_labeler.card,
+              labeler.card,
+              vote.said,
+              old_item.answer(),
+              item.answer(),
+            )
+        })
+    })
+
+    kept_voters_are_rescored = tx.keeps_rule(
+      "one test's answer changes at a time, and each vote on it is scored again",
+      voters_are_rescored,
+    )
+    proved require kept_voters_are_rescored
 
     labelers_start_blank = labelers.all_changes(before.labelers, ((id, _), was, now) => {
       (none, some(labeler)) = (was, now) else return true

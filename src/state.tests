@@ -109,13 +109,14 @@ test "only a labeler's own answers change their scorecard" {
   expect not is_allowed("ann", state => state.labelers.remove(("p", "bo")))
 }
 
-test "only the manager adds a text or an item, and then it stays as it is" {
+test "only the manager adds a text or an item, and then it stays real or a test" {
   (text_rule, item_rule) = ("only the manager adds a text", "only the manager adds an item")
   expect is_allowed("ann", state => add_item(edit state, 3, 1))
   expect breaks(text_rule, "bo", state => state.texts.insert(("p", 3), "barks"))
   expect breaks(text_rule, "ann", state => state.texts.put(("p", 0), "barks"))
   expect breaks(item_rule, "bo", state => state.items.insert(("p", 3), Item(1)))
   expect breaks(item_rule, "ann", state => state.items.put(("p", 0), Item(1)))
+  expect breaks(item_rule, "ann", state => state.items.put(("p", 1), Item(none)))
   expect breaks(item_rule, "ann", state => {
     add_item(edit state, 3, none)
     vote_as(edit state, "bo", 3)
@@ -229,4 +230,66 @@ test "a new labeler has a blank scorecard" {
   }
 
   expect breaks("a new labeler", "ann", state => state.labelers.insert(("p", "cy"), cy))
+}
+
+fn set_answer(edit state: State, number: Int, answer: Category) {
+  expect state.items.update(("p", number), item => item.set_answer(answer))
+}
+
+// Each is a truth and what was said.
+fn score_bo(edit state: State, scores: [(Category, Category)]) {
+  var card = Scorecard(2)
+  for (truth, said) in scores { card.record(truth, said) }
+  change_bo(edit state, bo => { bo.card = card })
+}
+
+test "only the manager changes an answer" {
+  expect is_allowed("ann", state => set_answer(edit state, 1, 0))
+  expect breaks("only the manager adds an item", "bo", state => set_answer(edit state, 1, 0))
+}
+
+test "a corrected test moves just its own vote on a scorecard" {
+  expect broken_rule(answered(), "ann", state => {
+    set_answer(edit state, 1, 0)
+    score_bo(edit state, [(0, 0)])
+  }) is none
+
+  wrong_scores: List<List<(Category, Category)>> = [
+    [],
+    [(1, 0)],
+    [(1, 1)],
+    [(0, 1)],
+    [(0, 0), (1, 0)],
+    [(0, 0), (0, 0)],
+  ]
+  for scores in wrong_scores {
+    expect breaks_from(answered(), "one test's answer changes", "ann", state => {
+      set_answer(edit state, 1, 0)
+      score_bo(edit state, scores)
+    })
+  }
+
+  expect breaks_from(answered(), "a page ends only", "ann", state => {
+    set_answer(edit state, 1, 0)
+    score_bo(edit state, [(0, 0)])
+    change_bo(edit state, bo => { bo.real_votes += 1 })
+  })
+}
+
+test "a corrected test changes the scorecard of nobody who hasn't voted on it" {
+  expect breaks("only a labeler's own answers", "ann", state => {
+    set_answer(edit state, 1, 0)
+    score_bo(edit state, [(0, 0)])
+  })
+}
+
+test "two tests can't be corrected with one rescoring" {
+  var before = answered()
+  add_item(edit before, 3, 1)
+  vote_as(edit before, "bo", 3)
+  score_bo(edit before, [(1, 0), (1, 0)])
+  expect breaks_from(before, "one test's answer changes", "ann", state => {
+    for number in [1, 3] { set_answer(edit state, number, 0) }
+    score_bo(edit state, [(0, 0), (1, 0)])
+  })
 }
