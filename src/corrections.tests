@@ -1,6 +1,6 @@
-import server/scenarios { kill, start }
-import ./clients { take_page, with_server }
-import ./spam { Team }
+import server/scenarios { kill, start, wait }
+import ./clients { answer, hire, take_page, with_server }
+import ./spam { Team, texts }
 
 with scenarios
 
@@ -43,6 +43,46 @@ test "a removed labeler is rescored too, and their votes come back in the order 
     for item in 0..5 {
       expect team.exported(item) == "at_vote_limit null ham 74.23 1"
     }
+  })
+}
+
+test "a page holds nothing while its labeler is below the floor, but is still theirs" {
+  with_server(() => {
+    team = Team()
+    Team { path, bo, cy, .. } = team
+    expect team.upload([10, 11, 12]).status() == 200
+    of_cy = take_page(cy, path) else panic("there's work")
+    expect of_cy.texts.sorted() == texts([10, 11, 12])
+
+    team.set_answer(8, "ham")
+    expect take_page(bo, path) is none
+
+    team.set_answer(9, "ham")
+    for refused in [cy.post("{path}/pages", ""), answer(cy, path, of_cy, _ => "spam")] {
+      expect refused.status() == 403 and refused.text_at("error") == "below_floor"
+    }
+
+    of_bo = take_page(bo, path) else panic("there's work")
+    expect of_bo.texts.sorted() == texts([10, 11, 12])
+
+    team.set_answer(9, "spam")
+    expect take_page(cy, path) == of_cy
+    expect answer(cy, path, of_cy, _ => "spam").status() == 204
+    expect answer(bo, path, of_bo, _ => "ham").status() == 204
+  })
+}
+
+test "once its labeler is back, a page holds its items for the rest of its 15 minutes" {
+  with_server(() => {
+    team = Team()
+    expect team.upload([10]).status() == 200
+    expect take_page(team.cy, team.path) is not none
+    for test in [8, 9] { team.set_answer(test, "ham") }
+    wait(14m)
+    team.set_answer(9, "spam")
+    expect take_page(team.bo, team.path) is none
+    wait(1m)
+    expect take_page(team.bo, team.path)?.texts == texts([10])
   })
 }
 

@@ -127,8 +127,8 @@ fn choose_items(
           and item.is_real()
           and not item.has_vote_by(labeling.member) {
         if state.panel(labeling.id, labeling.project).judge(item.votes) returns verdict {
-          is_wanted =
-            verdict.status is :needs_votes and not is_on_hold(state, labeling.id, number, now)
+          is_wanted = verdict.status is :needs_votes
+            and not is_on_hold(state, labeling.id, labeling.project.terms, number, now)
           if result.has(number) { is_wanted } else { not is_wanted or result.size == 10 }
         }
       }
@@ -157,7 +157,7 @@ fn choose_items(
   }
 
   panel = state.panel(id, labeling.project)
-  held = held_items(state, id, now)
+  held = held_items(state, id, labeling.project.terms, now)
   wanted = tests_wanted(panel)
   all_tests = test_numbers(state, id)
   page = dealing.deal(item_count, all_tests, wanted, edit rng, order_seed, number => {
@@ -237,28 +237,30 @@ fn use_for(member: Str, item: Item, is_held: Bool, panel: Panel) -> Use {
   if not is_held and panel.judge(item.votes).status is :needs_votes { :real } else { :neither }
 }
 
-spec fn is_on_hold(state: State, project_id: Str, number: Int, now: Moment) -> Bool {
+spec fn is_on_hold(state: State, project_id: Str, terms: Terms, number: Int, now: Moment) -> Bool {
   any member: Text {
     state.labelers.row((project_id, member)) is some(labeler)
       and labeler.is_active
+      and not labeler.card.is_below_floor(terms)
       and labeler.page is some(page)
       and now < page.held_until
       and page.numbers.has(number)
   }
 }
 
-fn held_items(state: State, project_id: Str, now: Moment) -> Set<Int> {
+fn held_items(state: State, project_id: Str, terms: Terms, now: Moment) -> Set<Int> {
   claim every number: Int {
-    result.has(number) == is_on_hold(state, project_id, number, now)
+    result.has(number) == is_on_hold(state, project_id, terms, number, now)
   }
 
   var held = Set<Int>()
   for row in state.labelers.all().under(project_id) {
-    invariant every number in held { is_on_hold(state, project_id, number, now) }
+    invariant every number in held { is_on_hold(state, project_id, terms, number, now) }
     invariant every member: Text {
       if state.labelers.row((project_id, member)) is some(labeler)
           and not _rest.rows_left().has((project_id, member))
           and labeler.is_active
+          and not labeler.card.is_below_floor(terms)
           and labeler.page is some(page)
           and now < page.held_until {
         every number in page.numbers { held.has(number) }
@@ -267,9 +269,8 @@ fn held_items(state: State, project_id: Str, now: Moment) -> Set<Int> {
 
     prove state.labelers.row((project_id, row.key().1)) == some(row.value())
     labeler = row.value()
-    if labeler.is_active and labeler.page is some(page) and now < page.held_until {
-      held.extend(page.numbers)
-    }
+    if not labeler.is_active or labeler.card.is_below_floor(terms) { continue }
+    if labeler.page is some(page) and now < page.held_until { held.extend(page.numbers) }
   }
 
   held
