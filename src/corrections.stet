@@ -1,16 +1,16 @@
-// The route by which a manager corrects a test.
+// The routes by which a manager corrects or withdraws a test.
 import error
 import json { Json }
 import server/http { Later, Request, Response, SignedIn }
 import server/verbs { Verbs }
 import ./access { Managing }
-import ./item { Item }
 import ./state { database, State }
 import ./terms { Category, Name }
 
 pub fn add_routes(edit router: http.Router<Text>) {
   router.with(http.Options { cpu: 2s }, group => {
     group.write("PUT /projects/:id/items/:item_id/answer", put_answer)
+    group.write("DELETE /projects/:id/items/:item_id/answer", delete_answer)
   })
 }
 
@@ -33,8 +33,17 @@ fn put_answer(
   })
 }
 
+fn delete_answer(caller: SignedIn<Text>, request: Request, id: Str, item_id: Int) -> Response {
+  database.write(request, caller, (state, tx) => {
+    managing = access.as_manager(state, tx.user_id, id)
+    if not state.items.has((managing.id, item_id)) { fail error.not_found() }
+    change_answer(edit state, managing, item_id, none)
+    http.empty(204)
+  })
+}
+
 // Standings and verdicts are worked out from the scorecards, so nothing else has to be mended.
-fn change_answer(edit state: State, managing: Managing, number: Int, answer: Category) {
+fn change_answer(edit state: State, managing: Managing, number: Int, answer: Category?) {
   var item = state.item(managing.id, number)
   old_answer = item.answer()
   item.set_answer(answer)

@@ -1,6 +1,6 @@
 import server/scenarios { kill, start, wait }
-import ./clients { answer, hire, take_page, with_server }
-import ./spam { Team, texts }
+import ./clients { answer, hire, take_page, with_server, work_once }
+import ./spam { Team, as_bo, ids, texts }
 
 with scenarios
 
@@ -86,6 +86,62 @@ test "once its labeler is back, a page holds its items for the rest of its 15 mi
   })
 }
 
+test "a withdrawn test keeps its votes, but is scored for nobody and goes on no page" {
+  with_server(() => {
+    team = Team()
+    for _ in 0..2 { team.delete_answer(9) }
+    expect team.standings() == ["bo on_trial 1/4", "cy on_trial 0/4"]
+    for item in 0..5 {
+      expect team.exported(item) == "needs_votes null spam 70.64 2"
+    }
+
+    export = team.ann.get("{team.path}/export")
+    expect ids(export, "labeled") == [] and ids(export, "unresolved") == [0, 1, 2, 3, 4]
+
+    expect ids(team.tests(), "tests") == [8, 5, 6, 7, 9]
+    expect team.tests().json_at("tests.4")
+      == `{"id":9,"text":"text 09","answer":null,"votes":2,"mistakes":0,`
+        + `"said":[{"category":"spam","times":1},{"category":"ham","times":1}]}`
+    expect team.ann.get(team.path).json_at("items")
+      == `{"tests":4,"labeled":0,"needs_votes":5,"at_vote_limit":0,"withdrawn":1}`
+
+    di = hire(team.ann, team.path, "di")
+    refused = di.post("{team.path}/pages", "")
+    expect refused.status() == 409 and refused.text_at("error") == "not_ready"
+    expect team.upload([10], "spam").json_at("ids") == "[10]"
+    expect take_page(di, team.path)?.texts.sorted() == texts([0, 1, 2, 3, 4, 5, 6, 7, 8, 10])
+  })
+}
+
+test "restoring a withdrawn test puts everything back" {
+  with_server(() => {
+    team = Team()
+    at_first = team.everything()
+    for test in 5..10 { team.delete_answer(test) }
+    expect team.standings() == ["bo on_trial 0/0", "cy on_trial 0/0"]
+    kill()
+    start([])
+    for test in 5..10 { team.set_answer(test, "spam") }
+    expect team.everything() == at_first
+  })
+}
+
+test "a vote on a test that was withdrawn while its page was out isn't taken for real work" {
+  with_server(() => {
+    team = Team.before_work()
+    page = take_page(team.bo, team.path) else panic("there's work")
+    for test in 5..10 { team.delete_answer(test) }
+    expect answer(team.bo, team.path, page, as_bo).status() == 204
+    expect team.standings() == ["bo on_trial 0/0", "cy on_trial 0/0"]
+
+    // Each of them is scored once it's back, and none is given to him again.
+    for test in 5..10 { team.set_answer(test, as_bo(texts([test])[0])) }
+    expect team.standings() == ["bo trusted 0/5", "cy on_trial 0/0"]
+    expect team.upload([10]).status() == 200
+    expect work_once(team.bo, team.path, as_bo) == texts([10])
+  })
+}
+
 test "a change that's refused, or isn't needed, changes nothing" {
   with_server(() => {
     team = Team()
@@ -100,12 +156,18 @@ test "a change that's refused, or isn't needed, changes nothing" {
       }
     }
 
+    for item in [10, -1] {
+      expect team.ann.delete(team.answer_path(item)).status() == 404
+    }
+
+    for other in [team.bo, team.cy] { expect other.delete(team.answer_path(8)).status() == 404 }
     for body in [`{"answer":"eggs"}`, `{}`, `{"answer":null}`, `{"answer":""}`, `{"answer":1}`] {
       refused = team.ann.put(team.answer_path(5), body)
       expect refused.status() == 400 and refused.text_at("field") == "answer"
     }
 
     team.set_answer(5, "spam")
+    team.delete_answer(1)
     expect team.everything() == at_first
   })
 }

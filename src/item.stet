@@ -7,8 +7,9 @@ import ./terms { Category }
 pub type ItemText = Text
   where it.size <= 2_000 and not it.is_blank(), "must have some text, and at most 2,000 bytes"
 
-// A real item is unsettled, which leaves it to its votes.
-pub type Kind = unsettled | test(answer: Category)
+// A real item is unsettled, which leaves it to its votes. A withdrawn one is a test that's out of
+// use.
+pub type Kind = unsettled | test(answer: Category) | withdrawn
 
 // Votes are in the order that they arrived.
 pub type Item { pub readonly kind: Kind, pub readonly votes: List<Vote> = [] }
@@ -40,6 +41,7 @@ pub fn Item.new(answer: Category?) -> Item { Item { kind: Kind.uploaded_with(ans
 
 pub fn Item.is_real(self) -> Bool { @kind is :unsettled }
 
+// One that's withdrawn isn't counted as a test, and isn't real either.
 pub fn Item.is_test(self) -> Bool { @kind is :test(_) }
 
 // What its votes are scored against, if they're scored at all.
@@ -47,8 +49,9 @@ pub fn Item.answer(self) -> Category? {
   if @kind is :test(answer) { answer } else { none }
 }
 
-pub fn Item.set_answer(edit self, answer: Category) {
-  if @is_test() { @kind = :test(answer) }
+pub fn Item.set_answer(edit self, answer: Category?) {
+  if @is_real() { return }
+  @kind = if answer is some(category) { :test(category) } else { :withdrawn }
 }
 
 pub fn Item.has_vote_by(self, labeler: Str) -> Bool { @votes.any(vote => vote.labeler == labeler) }

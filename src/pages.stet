@@ -180,7 +180,8 @@ fn tests_due(state: State, labeling: Labeling, panel: Panel, seed: Int) -> Size 
   (id, terms, labeler) = (labeling.id, labeling.project.terms, labeling.labeler)
   item_count = state.items.count_under(id)
   test_count = state.items.count_by(it => it.tests, id)
-  unseen = item_count - test_count - labeler.real_votes
+  real_count = item_count - test_count - state.items.count_by(it => it.withdrawn, id)
+  unseen = real_count - labeler.real_votes
   open_items = dealing.estimate_open(item_count, unseen, edit rng, number => {
     need_for(labeling.member, state.item(id, number), panel)
   })
@@ -194,7 +195,7 @@ fn tests_due(state: State, labeling: Labeling, panel: Panel, seed: Int) -> Size 
 }
 
 fn need_for(member: Str, item: Item, panel: Panel) -> Need {
-  if item.is_test() or item.has_vote_by(member) { return :test_or_voted_on }
+  if not item.is_real() or item.has_vote_by(member) { return :test_or_voted_on }
   if panel.judge(item.votes).status is :needs_votes { :open } else { :settled }
 }
 
@@ -234,7 +235,8 @@ fn use_for(member: Str, item: Item, is_held: Bool, panel: Panel) -> Use {
 
   if item.has_vote_by(member) { return :neither }
   if item.is_test() { return :test }
-  if not is_held and panel.judge(item.votes).status is :needs_votes { :real } else { :neither }
+  if not item.is_real() or is_held { return :neither }
+  if panel.judge(item.votes).status is :needs_votes { :real } else { :neither }
 }
 
 spec fn is_on_hold(state: State, project_id: Str, terms: Terms, number: Int, now: Moment) -> Bool {
@@ -373,12 +375,10 @@ fn save_votes(edit state: State, labeling: Labeling, page: Page, labels: [Catego
 
     // allow(slow-guard): this check for a second vote is wanted, and reads at most 200 votes.
     item.add_vote(Vote { labeler: labeling.member, said })
-    match item.answer() {
-      some(truth) => labeler.card.record(truth, said)
-      none => labeler.real_votes += 1
-    }
+    if item.answer() is some(truth) { labeler.card.record(truth, said) }
+    if item.is_real() { labeler.real_votes += 1 }
 
-    spec opinions = opinions + [Opinion { answer: item.answer(), said }]
+    spec opinions = opinions + [Opinion { is_real: item.is_real(), answer: item.answer(), said }]
     state.items.put((labeling.id, number), item)
   }
 

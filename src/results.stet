@@ -16,7 +16,7 @@ pub fn add_routes(edit router: http.Router<Text>) {
 
 data Judged { number: Int, verdict: Verdict }
 
-// Every item that isn't a test, in the order that they were uploaded.
+// Every real item, in the order that they were uploaded.
 fn judge_all(state: State, managing: Managing) -> List<Judged> {
   claim every entry in result {
     state.items.row((managing.id, entry.number)) is some(item)
@@ -43,7 +43,7 @@ fn judge_all(state: State, managing: Managing) -> List<Judged> {
   judged
 }
 
-data Counts { tests: Int, labeled: Int, needs_votes: Int, at_vote_limit: Int }
+data Counts { tests: Int, labeled: Int, needs_votes: Int, at_vote_limit: Int, withdrawn: Int }
 data Progress is Json { id: Text, name: Text, categories: Categories, terms: Terms, items: Counts }
 
 fn progress(caller: SignedIn<Text>, request: Request, id: Str) -> Progress {
@@ -55,6 +55,7 @@ fn progress(caller: SignedIn<Text>, request: Request, id: Str) -> Progress {
       labeled: judged.count(item => item.verdict.status is :labeled),
       needs_votes: judged.count(item => item.verdict.status is :needs_votes),
       at_vote_limit: judged.count(item => item.verdict.status is :at_vote_limit),
+      withdrawn: state.items.count_by(it => it.withdrawn, managing.id),
     }
 
     project = managing.project

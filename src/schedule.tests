@@ -7,7 +7,7 @@ import ./pages { Fresh }
 import ./panel { Vote }
 import ./scorecard { Scorecard }
 import ./state { Labeler, Page, Project, State }
-import ./terms { Terms }
+import ./terms { Category, Terms }
 
 with scenarios
 
@@ -187,7 +187,27 @@ fn late_in_a_project(removed: Size, below_floor: Size) -> State {
 test "the chance of a test follows a labeler's share of the items that need votes" {
   set_time_limit(120s)
   (removed, below_floor, one_in) = each((0, 0, 4), (3, 2, 8), (4, 4, 20), (9, 0, 20))
-  var state = late_in_a_project(removed, below_floor), tested = 0
+  expect_one_test_in(one_in, late_in_a_project(removed, below_floor))
+}
+
+fn add_changed_items(edit state: State, count: Size, is_known: Bool, answer: Category?) {
+  from = state.items.count_under("pets")
+  add_items(edit state, count, is_known, voter: none)
+  for number in from..from + count {
+    expect state.items.update(("pets", number), item => item.set_answer(answer))
+  }
+}
+
+test "withdrawn tests are neither tests that are left, nor part of a share" {
+  set_time_limit(120s)
+  var state = late_in_a_project(removed: 0, below_floor: 0)
+  add_changed_items(edit state, 900, is_known: true, answer: none)
+  expect_one_test_in(4, state)
+}
+
+// Deals Bo's next page many times over.
+fn expect_one_test_in(one_in: Int, take state: State) {
+  var tested = 0
   for seed in 0..4_000 {
     fresh = Fresh {
       page_id: "next",

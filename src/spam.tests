@@ -48,6 +48,10 @@ pub fn Team.set_answer(self, number: Int, answer: Str) {
   expect @ann.put(@answer_path(number), body).status() == 204
 }
 
+pub fn Team.delete_answer(self, number: Int) {
+  expect @ann.delete(@answer_path(number)).status() == 204
+}
+
 // One for each labeler, as in "bo trusted 1/5", which is one mistake in five tests.
 pub fn Team.standings(self) -> List<Text> {
   listed = @ann.get("{@path}/labelers")

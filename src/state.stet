@@ -44,11 +44,12 @@ pub LabelerIndexes is store.Indexes<(Text, Text), Labeler> {
   }
 }
 
-pub data ItemIndexes { tests: store.Index<Text> }
+pub data ItemIndexes { tests: store.Index<Text>, withdrawn: store.Index<Text> }
 
 pub ItemIndexes is store.Indexes<(Text, Int), Item> {
   fn add_keys(edit self, key: (Text, Int), item: Item) {
     if item.is_test() { @tests.add(key.0) }
+    if item.kind is :withdrawn { @withdrawn.add(key.0) }
   }
 }
 
@@ -122,12 +123,14 @@ fn State.page(self, project_id: Str, member: Str) -> Page? {
   try @labelers.read((project_id, member), labeler => copy labeler.page)
 }
 
-// What a labeler said of one item, and its answer if it's a test.
-pub data Opinion { answer: Category?, said: Category? }
+// What a labeler said of one item, and its answer if it's a test that's in use.
+pub data Opinion { is_real: Bool, answer: Category?, said: Category? }
 
 pub fn State.opinion(self, project_id: Str, number: Int, member: Str) -> Opinion {
-  item = @items.get((project_id, number)) else return Opinion { answer: none, said: none }
+  item = @items.get((project_id, number))
+    else return Opinion { is_real: false, answer: none, said: none }
   Opinion {
+    is_real: item.is_real(),
     answer: item.answer(),
     said: item.votes.first_where(vote => vote.labeler == member)?.said,
   }
@@ -137,7 +140,7 @@ pub fn State.opinion(self, project_id: Str, number: Int, member: Str) -> Opinion
 // slip there would be in the rule too.
 pub fn is_scored(was: Labeler, now: Labeler, opinions: [Opinion]) -> Bool {
   size = was.card.counts.size
-  now.real_votes == was.real_votes + opinions.count(opinion => opinion.answer is none)
+  now.real_votes == was.real_votes + opinions.count(opinion => opinion.is_real)
     and now.card.counts.size == size
     and every truth in 0..size {
       if opinions.any(opinion => opinion.answer == truth) {

@@ -232,7 +232,7 @@ test "a new labeler has a blank scorecard" {
   expect breaks("a new labeler", "ann", state => state.labelers.insert(("p", "cy"), cy))
 }
 
-fn set_answer(edit state: State, number: Int, answer: Category) {
+fn set_answer(edit state: State, number: Int, answer: Category?) {
   expect state.items.update(("p", number), item => item.set_answer(answer))
 }
 
@@ -292,4 +292,29 @@ test "two tests can't be corrected with one rescoring" {
     for number in [1, 3] { set_answer(edit state, number, 0) }
     score_bo(edit state, [(0, 0), (1, 0)])
   })
+}
+
+test "a withdrawn test comes off each scorecard, and a vote on it counts as nothing" {
+  withdraw_rule = "one test's answer changes"
+  expect breaks_from(answered(), withdraw_rule, "ann", state => set_answer(edit state, 1, none))
+  expect broken_rule(answered(), "ann", state => {
+    set_answer(edit state, 1, none)
+    score_bo(edit state, [])
+  }) is none
+
+  var before = example()
+  set_answer(edit before, 1, none)
+  expect breaks_from(
+    before,
+    "a page ends only",
+    "bo",
+    state => answer_with(edit state, score_fairly),
+  )
+  for real_votes in [1, 2] {
+    broken = broken_rule(before, "bo", state => answer_with(edit state, bo => {
+      bo.real_votes = real_votes
+    }))
+
+    expect (broken is none) == (real_votes == 1)
+  }
 }

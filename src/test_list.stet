@@ -25,7 +25,7 @@ fn tally_all(state: State, managing: Managing) -> List<Tally> {
   var tallies = List<Tally>()
   for row in state.items.all().under(managing.id) {
     item = row.value()
-    if item.is_test() {
+    if not item.is_real() {
       tallies.push(tally(row.key().1, item, managing.project.categories.size))
     }
   }
