@@ -1,4 +1,4 @@
-// The routes by which a manager corrects or withdraws a test.
+// The routes by which a manager corrects or withdraws a test, and settles or reopens a real item.
 import error
 import json { Json }
 import server/http { Later, Request, Response, SignedIn }
@@ -48,6 +48,8 @@ fn change_answer(edit state: State, managing: Managing, number: Int, answer: Cat
   old_answer = item.answer()
   item.set_answer(answer)
   state.items.put((managing.id, number), item)
+
+  // A real item's votes are never scored, even once it's settled.
   if item.answer() == old_answer { return }
 
   for vote in item.votes {

@@ -1,5 +1,5 @@
 import server/scenarios { kill, start, wait }
-import ./clients { answer, hire, take_page, with_server, work_once }
+import ./clients { answer, hire, new_project, take_page, truth, upload, with_server, work_once }
 import ./spam { Team, as_bo, ids, texts }
 
 with scenarios
@@ -103,7 +103,7 @@ test "a withdrawn test keeps its votes, but is scored for nobody and goes on no 
       == `{"id":9,"text":"text 09","answer":null,"votes":2,"mistakes":0,`
         + `"said":[{"category":"spam","times":1},{"category":"ham","times":1}]}`
     expect team.ann.get(team.path).json_at("items")
-      == `{"tests":4,"labeled":0,"needs_votes":5,"at_vote_limit":0,"withdrawn":1}`
+      == `{"tests":4,"labeled":0,"needs_votes":5,"at_vote_limit":0,"settled":0,"withdrawn":1}`
 
     di = hire(team.ann, team.path, "di")
     refused = di.post("{team.path}/pages", "")
@@ -142,9 +142,96 @@ test "a vote on a test that was withdrawn while its page was out isn't taken for
   })
 }
 
+test "a settled item has the manager's label, scores nobody and goes on no page, until it's reopened" {
+  with_server(() => {
+    team = Team()
+    (labelers, tests) = (team.ann.get("{team.path}/labelers"), team.tests())
+    team.set_answer(2, "ham")
+    expect ids(team.ann.get("{team.path}/export"), "labeled") == [0, 1, 2, 3, 4]
+    expect team.exported(2) == "settled ham spam null 1"
+    expect team.ann.get("{team.path}/labelers").body == labelers.body
+      and team.tests().body == tests.body
+
+    expect team.upload([10]).status() == 200
+    team.set_answer(10, "spam")
+    expect team.ann.get("{team.path}/export").json_at("labeled.5")
+      == `{"id":10,"text":"text 10","status":"settled","label":"spam","best_guess":null,`
+        + `"confidence":null,"votes":0}`
+    expect take_page(team.cy, team.path) is none
+    expect team.ann.get(team.path).json_at("items")
+      == `{"tests":5,"labeled":4,"needs_votes":0,"at_vote_limit":0,"settled":2,"withdrawn":0}`
+
+    for item in [2, 10] { team.delete_answer(item) }
+    expect team.exported(2) == "labeled spam spam 86.76 1"
+    expect take_page(team.cy, team.path)?.texts == texts([10])
+  })
+}
+
+test "a page that's out never changes, and is scored by the answers as they stand" {
+  with_server(() => {
+    team = Team.before_work()
+    _ = work_once(team.bo, team.path, as_bo)
+    sent = team.cy.post("{team.path}/pages", "")
+    team.delete_answer(9)
+    team.set_answer(8, "ham")
+    team.set_answer(0, "spam")
+    expect team.cy.post("{team.path}/pages", "").body == sent.body
+
+    expect work_once(team.cy, team.path, _ => "spam").size == 10
+    expect team.standings() == ["bo on_trial 0/4", "cy on_trial 1/4"]
+    for item in 1..5 { expect team.exported(item) == "labeled ham ham 83.99 2" }
+    expect team.exported(0) == "settled spam ham null 2"
+
+    team.set_answer(9, "ham")
+    expect team.standings() == ["bo trusted 0/5", "cy below_floor 2/5"]
+    for item in 1..5 { expect team.exported(item) == "labeled ham ham 91.72 1" }
+    expect team.exported(0) == "settled spam ham null 1"
+  })
+}
+
+test "an upload has to agree with an item as it now stands, and never changes it" {
+  with_server(() => {
+    team = Team()
+    team.set_answer(8, "ham")
+    team.delete_answer(9)
+    team.set_answer(0, "ham")
+    changed = team.everything()
+    expect team.upload([8], "ham").json_at("ids") == "[8]"
+      and team.upload([0]).json_at("ids") == "[0]"
+    for refused in [
+      team.upload([8], "spam"),
+      team.upload([8]),
+      team.upload([0], "ham"),
+      team.upload([9], "spam"),
+      team.upload([9]),
+    ] {
+      expect refused.status() == 409 and refused.text_at("error") == "answer_differs"
+    }
+
+    expect team.everything() == changed
+  })
+}
+
+test "a change leaves alone another project that has the same people and item ids" {
+  with_server(() => {
+    team = Team()
+    other = Team { ..team, path: new_project(team.ann, `{"trial_tests":5}`) }
+    upload(team.ann, other.path, items: 5, tests: 5)
+    expect team.ann.put("{other.path}/labelers/bo", "").status() == 204
+    expect work_once(team.bo, other.path, truth).size == 10
+    at_first = other.everything()
+    for item in 0..10 { team.set_answer(item, "ham") }
+    team.delete_answer(9)
+    expect other.everything() == at_first
+  })
+}
+
 test "a change that's refused, or isn't needed, changes nothing" {
   with_server(() => {
     team = Team()
+    team.set_answer(8, "ham")
+    team.delete_answer(9)
+    team.set_answer(0, "ham")
     at_first = team.everything()
     for body in [`{"answer":"ham"}`, `{"answer":"eggs"}`, `{}`, ""] {
       for item in [10, -1] {
@@ -167,7 +254,8 @@ test "a change that's refused, or isn't needed, changes nothing" {
     }
 
     team.set_answer(5, "spam")
-    team.delete_answer(1)
+    team.set_answer(0, "ham")
+    for item in [1, 9] { team.delete_answer(item) }
     expect team.everything() == at_first
   })
 }

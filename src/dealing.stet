@@ -50,7 +50,8 @@ pub fn share(open_items: Size, at_work: Size) -> Size {
 // To judge every item would make a page several times slower.
 const sample_size = 200
 
-// A real item that a labeler hasn't voted on is open if it needs votes, and otherwise settled.
+// A real item that a labeler hasn't voted on is open if it needs votes. Otherwise it's settled,
+// whether by its votes or by the manager.
 pub type Need = open | settled | test_or_voted_on
 
 // Estimates how many are open, of the `unseen` real items that a labeler hasn't voted on. It's

@@ -7,9 +7,9 @@ import ./terms { Category }
 pub type ItemText = Text
   where it.size <= 2_000 and not it.is_blank(), "must have some text, and at most 2,000 bytes"
 
-// A real item is unsettled, which leaves it to its votes. A withdrawn one is a test that's out of
-// use.
-pub type Kind = unsettled | test(answer: Category) | withdrawn
+// The first two are real items: one that's left to its votes, and one that the manager decided.
+// The last is a test that's out of use.
+pub type Kind = unsettled | settled(label: Category) | test(answer: Category) | withdrawn
 
 // Votes are in the order that they arrived.
 pub type Item { pub readonly kind: Kind, pub readonly votes: List<Vote> = [] }
@@ -39,7 +39,7 @@ pub fn Kind.uploaded_with(answer: Category?) -> Kind {
 
 pub fn Item.new(answer: Category?) -> Item { Item { kind: Kind.uploaded_with(answer) } }
 
-pub fn Item.is_real(self) -> Bool { @kind is :unsettled }
+pub fn Item.is_real(self) -> Bool { @kind is :unsettled | :settled(_) }
 
 // One that's withdrawn isn't counted as a test, and isn't real either.
 pub fn Item.is_test(self) -> Bool { @kind is :test(_) }
@@ -49,9 +49,19 @@ pub fn Item.answer(self) -> Category? {
   if @kind is :test(answer) { answer } else { none }
 }
 
+// The manager's answer, if they've settled it.
+pub fn Item.settled_as(self) -> Category? {
+  if @kind is :settled(label) { label } else { none }
+}
+
+// The manager gives an answer, or with none takes it back.
 pub fn Item.set_answer(edit self, answer: Category?) {
-  if @is_real() { return }
-  @kind = if answer is some(category) { :test(category) } else { :withdrawn }
+  @kind = match (@is_real(), answer) {
+    (true, some(label)) => :settled(label)
+    (true, none) => :unsettled
+    (false, some(category)) => :test(category)
+    (false, none) => :withdrawn
+  }
 }
 
 pub fn Item.has_vote_by(self, labeler: Str) -> Bool { @votes.any(vote => vote.labeler == labeler) }

@@ -33,10 +33,11 @@ test "each route keeps teams apart" {
   set_time_limit(5m)
 
   // Names belong to the whole server, since one person may label for several teams. Both teams
-  // have the same categories, so neither owns an answer.
+  // have the same categories, and number their items from 0, so only the project's id is their own.
   access_test.run(with_server, set_up_team, [
     :shared_input("PUT /projects/:id/labelers/:name", "name"),
     :shared_input("PUT /projects/:id/items/:item_id/answer", "answer"),
+    :shared_input("PUT DELETE /projects/:id/items/:item_id/answer", "item_id"),
   ])
 }
 

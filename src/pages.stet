@@ -119,12 +119,19 @@ fn choose_items(
     state.items.row((labeling.id, result[0]))?.is_real() != false
   }
 
-  // A real item is given only while it needs votes and nobody holds it. And one that does is never
-  // left off a page that has room for it.
+  // A settled item or a withdrawn test is never given.
+  claim if succeeds {
+    every number in result {
+      if state.items.row((labeling.id, number)) is some(item) { item.kind is :unsettled | :test(_) }
+    }
+  }
+
+  // Any other real item is given only while it needs votes and nobody holds it. And one that does
+  // is never left off a page that has room for it.
   claim if succeeds {
     every number in 0..state.items.count_under(labeling.id) {
       if state.items.row((labeling.id, number)) is some(item)
-          and item.is_real()
+          and item.kind is :unsettled
           and not item.has_vote_by(labeling.member) {
         if state.panel(labeling.id, labeling.project).judge(item.votes) returns verdict {
           is_wanted = verdict.status is :needs_votes
@@ -196,7 +203,11 @@ fn tests_due(state: State, labeling: Labeling, panel: Panel, seed: Int) -> Size 
 
 fn need_for(member: Str, item: Item, panel: Panel) -> Need {
   if not item.is_real() or item.has_vote_by(member) { return :test_or_voted_on }
-  if panel.judge(item.votes).status is :needs_votes { :open } else { :settled }
+  if needs_votes(item, panel) { :open } else { :settled }
+}
+
+fn needs_votes(item: Item, panel: Panel) -> Bool {
+  item.kind is :unsettled and panel.judge(item.votes).status is :needs_votes
 }
 
 // Every page has a real item, so whoever has answered one has a real vote.
@@ -225,7 +236,7 @@ fn use_for(member: Str, item: Item, is_held: Bool, panel: Panel) -> Use {
     every vote in item.votes { vote.labeler != member }
   }
 
-  claim if item.is_real() and not is_held and not item.has_vote_by(member) {
+  claim if item.kind is :unsettled and not is_held and not item.has_vote_by(member) {
     (result is :real) == (panel.judge(item.votes).status is :needs_votes)
   } else {
     result is not :real
@@ -235,8 +246,7 @@ fn use_for(member: Str, item: Item, is_held: Bool, panel: Panel) -> Use {
 
   if item.has_vote_by(member) { return :neither }
   if item.is_test() { return :test }
-  if not item.is_real() or is_held { return :neither }
-  if panel.judge(item.votes).status is :needs_votes { :real } else { :neither }
+  if not is_held and needs_votes(item, panel) { :real } else { :neither }
 }
 
 spec fn is_on_hold(state: State, project_id: Str, terms: Terms, number: Int, now: Moment) -> Bool {

@@ -3,9 +3,9 @@ import json { Json }
 import server/http { Request, SignedIn }
 import server/verbs { Verbs }
 import ./access { Managing }
-import ./panel { Status, Verdict }
+import ./panel { Verdict }
 import ./state { database, State }
-import ./terms { Categories, Name, Terms }
+import ./terms { Categories, Category, Name, Terms }
 
 pub fn add_routes(edit router: http.Router<Text>) {
   router.with(http.Options { cpu: 2s }, group => {
@@ -14,13 +14,27 @@ pub fn add_routes(edit router: http.Router<Text>) {
   })
 }
 
-data Judged { number: Int, verdict: Verdict }
+data Judged { number: Int, verdict: Verdict, settled_as: Category? }
+
+type Status = labeled | settled | needs_votes | at_vote_limit
+
+fn Judged.status(self) -> Status {
+  if @settled_as is not none { return :settled }
+  match @verdict.status {
+    :labeled => :labeled
+    :needs_votes => :needs_votes
+    :at_vote_limit => :at_vote_limit
+  }
+}
+
+fn Judged.has_label(self) -> Bool { @status() is :labeled | :settled }
 
 // Every real item, in the order that they were uploaded.
 fn judge_all(state: State, managing: Managing) -> List<Judged> {
   claim every entry in result {
     state.items.row((managing.id, entry.number)) is some(item)
       and item.is_real()
+      and entry.settled_as == item.settled_as()
       and entry.verdict == state.panel(managing.id, managing.project).judge(item.votes)
   }
 
@@ -36,14 +50,26 @@ fn judge_all(state: State, managing: Managing) -> List<Judged> {
     prove state.items.row((managing.id, row.key().1)) == some(row.value())
     item = row.value()
     if item.is_real() {
-      judged.push(Judged { number: row.key().1, verdict: panel.judge(item.votes) })
+      judged.push(Judged {
+        number: row.key().1,
+        verdict: panel.judge(item.votes),
+        settled_as: item.settled_as(),
+      })
     }
   }
 
   judged
 }
 
-data Counts { tests: Int, labeled: Int, needs_votes: Int, at_vote_limit: Int, withdrawn: Int }
+data Counts {
+  tests: Int,
+  labeled: Int,
+  needs_votes: Int,
+  at_vote_limit: Int,
+  settled: Int,
+  withdrawn: Int,
+}
+
 data Progress is Json { id: Text, name: Text, categories: Categories, terms: Terms, items: Counts }
 
 fn progress(caller: SignedIn<Text>, request: Request, id: Str) -> Progress {
@@ -52,9 +78,10 @@ fn progress(caller: SignedIn<Text>, request: Request, id: Str) -> Progress {
     judged = judge_all(state, managing)
     items = Counts {
       tests: state.items.count_by(it => it.tests, managing.id),
-      labeled: judged.count(item => item.verdict.status is :labeled),
-      needs_votes: judged.count(item => item.verdict.status is :needs_votes),
-      at_vote_limit: judged.count(item => item.verdict.status is :at_vote_limit),
+      labeled: judged.count(item => item.status() is :labeled),
+      needs_votes: judged.count(item => item.status() is :needs_votes),
+      at_vote_limit: judged.count(item => item.status() is :at_vote_limit),
+      settled: judged.count(item => item.status() is :settled),
       withdrawn: state.items.count_by(it => it.withdrawn, managing.id),
     }
 
@@ -79,21 +106,31 @@ data Exported {
 Exported is Json { writes_null = true }
 
 fn exported(categories: [Name], item: Judged, text: Str) -> Exported {
-  claim (result.label is not none)
-    == (item.verdict.status is :labeled and item.verdict.guess is not none)
-  claim if result.label is some(label) {
-    item.verdict.guess is some(guess) and label == categories[guess.category]
+  claim if item.settled_as is some(answer) {
+    result.status is :settled and result.label == categories[answer] and result.confidence is none
+  } else {
+    (result.label is not none)
+        == (item.verdict.status is :labeled and item.verdict.guess is not none)
+      and if result.label is some(label) {
+        item.verdict.guess is some(guess) and label == categories[guess.category]
+      }
   }
 
-  Verdict { status, guess, votes } = item.verdict
+  Verdict { guess, votes, .. } = item.verdict
+  status = item.status()
   best_guess: Text? = guess.map(best => copy categories[best.category])
+  settled_as: Text? = item.settled_as.map(answer => copy categories[answer])
   Exported {
     id: item.number,
     text,
     status,
-    label: if status is :labeled { best_guess } else { none },
+    label: if status is :labeled { best_guess } else { settled_as },
     best_guess,
-    confidence: guess.map(best => Percentage.units(best.confidence)),
+    confidence: if status is :settled {
+      none
+    } else {
+      guess.map(best => Percentage.units(best.confidence))
+    },
     votes,
   }
 }
@@ -109,7 +146,7 @@ fn export(caller: SignedIn<Text>, edit out: http.Stream, request: Request, id: S
   out.send_with(http.json(200, ""), to => {
     for (opening, is_labeled) in [(`{"labeled":[`, true), (`],"unresolved":[`, false)] {
       to.add(opening)
-      for position, item in judged.filter(item => (item.verdict.status is :labeled) == is_labeled) {
+      for position, item in judged.filter(item => item.has_label() == is_labeled) {
         if position > 0 { to.add(",") }
         text = database.state().text(id, item.number)
         to.add(json.encode(exported(categories, item, text)))

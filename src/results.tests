@@ -52,7 +52,7 @@ test "when a labeler falls below the floor, their labels are taken back and deci
     expect ann.get(project).int_at("items.labeled") == 10
     _ = work_once(bo, project, mistake)
     expect ann.get(project).json_at("items")
-      == `{"tests":30,"labeled":0,"needs_votes":30,"at_vote_limit":0,"withdrawn":0}`
+      == `{"tests":30,"labeled":0,"needs_votes":30,"at_vote_limit":0,"settled":0,"withdrawn":0}`
 
     _ = work(hire(ann, project, "cy"), project, truth)
     reply = ann.get("{project}/export")
@@ -76,7 +76,7 @@ test "only the items that are in doubt get more opinions, up to the limit" {
     expect seen.filter(text => text.contains("item")) == ["dog 1 item of ann"]
     expect take_page(hire(ann, project, "ed"), project) is none
     expect ann.get(project).json_at("items")
-      == `{"tests":10,"labeled":29,"needs_votes":0,"at_vote_limit":1,"withdrawn":0}`
+      == `{"tests":10,"labeled":29,"needs_votes":0,"at_vote_limit":1,"settled":0,"withdrawn":0}`
   })
 }
 

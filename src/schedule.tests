@@ -205,6 +205,13 @@ test "withdrawn tests are neither tests that are left, nor part of a share" {
   expect_one_test_in(4, state)
 }
 
+test "settled items are in nobody's share" {
+  set_time_limit(120s)
+  var state = late_in_a_project(removed: 0, below_floor: 0)
+  add_changed_items(edit state, 900, is_known: false, answer: 0)
+  expect_one_test_in(4, state)
+}
+
 // Deals Bo's next page many times over.
 fn expect_one_test_in(one_in: Int, take state: State) {
   var tested = 0

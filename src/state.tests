@@ -318,3 +318,20 @@ test "a withdrawn test comes off each scorecard, and a vote on it counts as noth
     expect (broken is none) == (real_votes == 1)
   }
 }
+
+test "only the manager settles or reopens an item, and that scores nobody" {
+  var settled = answered()
+  set_answer(edit settled, 0, 1)
+  (before, answer) = each<(State, Category?)>((answered(), 1), (settled, 0), (settled, none))
+  expect broken_rule(before, "ann", state => set_answer(edit state, 0, answer)) is none
+  expect breaks_from(
+    before,
+    "only the manager adds an item",
+    "bo",
+    state => set_answer(edit state, 0, answer),
+  )
+  expect breaks_from(before, "only a labeler's own answers", "ann", state => {
+    set_answer(edit state, 0, answer)
+    score_bo(edit state, [(1, 0), (1, 0)])
+  })
+}

@@ -4,9 +4,9 @@ import json { Json }
 import server/http { Request, Response, SignedIn }
 import server/verbs { Verbs }
 import ./access { Managing }
-import ./item { Item, ItemText, Kind }
+import ./item { Item, ItemText }
 import ./state { database, State }
-import ./terms { Name }
+import ./terms { Category, Name }
 
 // This includes the tests. Dealing a page may look at every item, while other writers wait.
 const max_items_per_project = 20_000
@@ -44,7 +44,7 @@ fn add_item(edit state: State, managing: Managing, new: NewItem, path: Str) -> I
   }
 
   if state.texts.find(it => it.text, (managing.id, new.text)) is some(((_, number), _)) {
-    if state.item(managing.id, number).kind != Kind.uploaded_with(answer) {
+    if not is_repeat_of(state.item(managing.id, number), answer) {
       conflict =
         error.conflict("was already sent with another answer, or with none", code: "answer_differs")
       fail error.with_field(conflict, "{path}.text")
@@ -61,4 +61,13 @@ fn add_item(edit state: State, managing: Managing, new: NewItem, path: Str) -> I
   state.texts.insert((managing.id, number), new.text)
   state.items.insert((managing.id, number), Item(answer))
   number
+}
+
+// An upload never changes an answer, so it has to agree with the item as that now stands.
+fn is_repeat_of(item: Item, answer: Category?) -> Bool {
+  match item.kind {
+    :unsettled | :settled(_) => answer is none
+    :test(current) => answer == current
+    :withdrawn => false
+  }
 }

@@ -45,8 +45,8 @@ test "whatever fails, an upload is saved whole or not at all, and can be sent ag
     body = `{"items":[{"text":"purrs"},{"text":"barks","answer":"dog"},{"text":"digs"}]}`
     reply = simulate(() => ann.post("{project}/items", body))
 
-    whole = `{"tests":1,"labeled":0,"needs_votes":2,"at_vote_limit":0,"withdrawn":0}`
-    nothing = `{"tests":0,"labeled":0,"needs_votes":0,"at_vote_limit":0,"withdrawn":0}`
+    whole = `{"tests":1,"labeled":0,"needs_votes":2,"at_vote_limit":0,"settled":0,"withdrawn":0}`
+    nothing = `{"tests":0,"labeled":0,"needs_votes":0,"at_vote_limit":0,"settled":0,"withdrawn":0}`
     saved = ann.get(project).json_at("items")
     expect saved == whole or (saved == nothing and reply.end is not :status(200))
     expect ann.post("{project}/items", body).json_at("ids") == "[0,1,2]"
