@@ -1,5 +1,5 @@
-// Compares the whole server with a slow model, which keeps only a list of the answers that were
-// given, and works everything out from that as README.md describes it.
+// Compares the whole server with a slow model, which keeps only a list of the votes and the
+// manager's current answers, and works everything out from those as README.md describes it.
 import json { Json }
 import random
 import server/scenarios { kill, start, wait }
@@ -16,34 +16,41 @@ const test_count = 9
 
 data Said { who: Int, text: Text, label: Text }
 
-fn tests_of(history: [Said], who: Int) -> List<Said> {
-  history.filter(said => said.who == who and is_test(said.text))
+// A text has no answer if it's a withdrawn test, or a real item that isn't settled.
+data History { votes: List<Said> = [], answers: Map<Text, Text> }
+
+fn History.answer(self, text: Str) -> Text? { @answers.get(text) }
+
+fn tests_of(history: History, who: Int) -> List<Said> {
+  history.votes.filter(
+    said => said.who == who and is_test(said.text) and history.answers.has(said.text)
+  )
 }
 
-fn is_dropped(history: [Said], who: Int) -> Bool {
+fn is_dropped(history: History, who: Int) -> Bool {
   tests = tests_of(history, who)
   to_come = max(4 - tests.size, 0)
-  right = tests.count(said => said.label == truth(said.text))
+  right = tests.count(said => said.label == history.answer(said.text))
   F64(right + to_come) / F64(tests.size + to_come) < 0.6
 }
 
-fn chance(history: [Said], vote: Said, category: Str) -> F64 {
+fn chance(history: History, vote: Said, category: Str) -> F64 {
   tests = tests_of(history, vote.who)
-  right = tests.count(said => said.label == truth(said.text))
+  right = tests.count(said => said.label == history.answer(said.text))
   accuracy = (F64(right) + 2.0 / 3.0) / F64(tests.size + 2)
   usual = if vote.label == category { accuracy } else { (1.0 - accuracy) / 2.0 }
-  alike = tests.filter(said => truth(said.text) == category)
+  alike = tests.filter(said => history.answer(said.text) == category)
   (F64(alike.count(said => said.label == vote.label)) + 4.0 * usual) / F64(alike.size + 4)
 }
 
-fn counted(history: [Said], text: Str) -> List<Said> {
-  copy history
+fn counted(history: History, text: Str) -> List<Said> {
+  copy history.votes
     .filter(said => said.text == text and not is_dropped(history, said.who))
     .first_items(2)
 }
 
 // The percentage chance that `text` is in `category`.
-fn belief(history: [Said], text: Str, category: Str) -> F64 {
+fn belief(history: History, text: Str, category: Str) -> F64 {
   var own = 0.0, total = 0.0
   for other in categories {
     var product = 1.0
@@ -55,7 +62,8 @@ fn belief(history: [Said], text: Str, category: Str) -> F64 {
   100.0 * own / total
 }
 
-fn status(history: [Said], text: Str) -> Str {
+fn status(history: History, text: Str) -> Str {
+  if history.answers.has(text) { return "settled" }
   if categories.any(category => belief(history, text, category) >= 79.995) { return "labeled" }
   if counted(history, text).size < 2 { "needs_votes" } else { "at_vote_limit" }
 }
@@ -65,11 +73,13 @@ fn position(category: Str) -> Int {
 }
 
 // This is worked out exactly, since floats can't say which categories tie.
-fn best_guess(history: [Said], text: Str) -> Text {
+fn best_guess(history: History, text: Str) -> Text {
   ballots = counted(history, text).map(vote => Ballot {
     said: position(vote.label),
-    tests: tests_of(history, vote.who)
-      .map(said => TestAnswer { truth: position(truth(said.text)), said: position(said.label) }),
+    tests: tests_of(history, vote.who).map(said => TestAnswer {
+      truth: position(history.answers[said.text]),
+      said: position(said.label),
+    }),
   })
 
   categories[exact.best_guess(3, ballots)]
@@ -78,24 +88,90 @@ fn best_guess(history: [Said], text: Str) -> Text {
 data Row { text: Text, status: Text, label: Text?, best_guess: Text?, confidence: F64?, votes: Int }
 data Export is Json { labeled: List<Row>, unresolved: List<Row> }
 
-fn expect_export(history: [Said], export: Export) {
+fn expect_export(history: History, export: Export) {
   rows = export.labeled + export.unresolved
   expect rows.size == item_count and Set.of(rows.map(row => row.text)).size == item_count
-  expect export.labeled.all(row => row.status == "labeled" and row.label == row.best_guess)
-  expect export.unresolved.all(row => row.status != "labeled" and row.label is none)
+  expect export.labeled.all(row => match row.status {
+    "settled" => row.label == history.answer(row.text) and row.confidence is none
+    else => row.status == "labeled" and row.label == row.best_guess
+  })
+
+  expect export.unresolved.all(row => row.status is not "labeled" | "settled" and row.label is none)
   for row in rows {
     expect row.status == status(history, row.text) and row.votes == counted(history, row.text).size
     expect (row.best_guess is none) == (row.votes == 0)
-    (some(guess), some(confidence)) = (row.best_guess, row.confidence) else continue
+    guess = row.best_guess else continue
     expect guess == best_guess(history, row.text)
+    expect (row.confidence is none) == (row.status == "settled")
+    confidence = row.confidence else continue
     expect (belief(history, row.text, guess) - confidence).abs() < 0.00501
     expect categories.all(other => belief(history, row.text, other) < confidence + 0.00501)
   }
 }
 
+data Confusion { answer: Text, said: Text, times: Int }
+data Scores { standing: Text, tests: Int, mistakes: Int, confusions: List<Confusion> }
+data Labelers is Json { labelers: List<Scores> }
+
+fn expect_scores(history: History, who: Int, scores: Scores) {
+  tests = tests_of(history, who)
+  wrong = tests.filter(said => said.label != history.answer(said.text))
+  standing = if is_dropped(history, who) {
+    "below_floor"
+  } else if tests.size < 4 {
+    "on_trial"
+  } else {
+    "trusted"
+  }
+
+  expect scores.standing == standing
+    and scores.tests == tests.size
+    and scores.mistakes == wrong.size
+  expect scores.confusions.sum(confusion => confusion.times) == wrong.size
+  for confusion in scores.confusions {
+    expect confusion.times == wrong.count(
+      said => said.label == confusion.said and history.answer(said.text) == confusion.answer
+    )
+  }
+}
+
+data Listed { id: Int, text: Text, answer: Text?, votes: Int, mistakes: Int }
+data Tests is Json { tests: List<Listed> }
+
+fn tests_listed(history: History) -> List<Listed> {
+  listed = List.filled_by(test_count, i => {
+    text = test_texts()[i]
+    (answer, votes) = (history.answer(text), history.votes.filter(said => said.text == text))
+    mistakes = votes.count(said => answer is not none and said.label != answer)
+    Listed { id: item_count + i, text, answer, votes: votes.size, mistakes }
+  })
+
+  listed.sorted_by(test => (-test.mistakes, test.id))
+}
+
+fn tests_in_use(history: History) -> Int { test_texts().count(text => history.answers.has(text)) }
+
+fn expect_reports(history: History, ann: scenarios.TestClient, project: Str) {
+  expect_export(history, json.decode<Export>(ann.get("{project}/export").body))
+  expect json.decode<Tests>(ann.get("{project}/tests").body).tests == tests_listed(history)
+  for who, scores in json.decode<Labelers>(ann.get("{project}/labelers").body).labelers {
+    expect_scores(history, who, scores)
+  }
+
+  progress = ann.get(project)
+  expect progress.int_at("items.tests") == tests_in_use(history)
+  expect progress.int_at("items.withdrawn") == test_count - tests_in_use(history)
+  for name in ["labeled", "needs_votes", "at_vote_limit", "settled"] {
+    expect progress.int_at("items.{name}")
+      == real_texts().count(text => status(history, text) == name)
+  }
+}
+
 type Who = Int where 0 <= it < 3
 type Manner = careful | calls_foxes_dogs | careless
-type Step = ask(Who) | work(Who, Manner) | let_holds_end | restart
+type ItemId = Int where 0 <= it < item_count + test_count
+type Animal = cat | dog | fox
+type Step = ask(Who) | work(Who, Manner) | change(ItemId, Animal?) | let_holds_end | restart
 
 fn label(manner: Manner, text: Str) -> Text {
   match manner {
@@ -105,26 +181,34 @@ fn label(manner: Manner, text: Str) -> Text {
   }
 }
 
-data Model { history: List<Said> = [], pages: Map<Int, Given> = Map(), holders: Set<Int> = Set() }
+data Model { history: History, pages: Map<Int, Given> = Map(), holders: Set<Int> = Set() }
 
 fn Model.may_be_given(self, who: Int, text: Str) -> Bool {
-  if @history.any(said => said.who == who and said.text == text) { return false }
-  is_held = @pages.any((holder, page) => @holders.has(holder) and page.texts.has(text))
-  is_test(text) or (not is_held and status(@history, text) == "needs_votes")
+  if @history.votes.any(said => said.who == who and said.text == text) { return false }
+  if is_test(text) { return @history.answers.has(text) }
+  is_held = @pages.any((holder, page) => {
+    @holders.has(holder) and not is_dropped(@history, holder) and page.texts.has(text)
+  })
+
+  not is_held and status(@history, text) == "needs_votes"
 }
 
 fn real_texts() -> List<Text> {
   List.filled_by(item_count, i => "{categories[i % 3]} {i} item of ann")
 }
 
+fn test_texts() -> List<Text> {
+  List.filled_by(test_count, i => "{categories[i % 3]} {i} test of ann")
+}
+
 // Nobody is removed in these runs.
 fn Model.share(self, who: Int) -> Int {
   open = real_texts().count(text => {
     status(@history, text) == "needs_votes"
-      and not @history.any(said => said.who == who and said.text == text)
+      and not @history.votes.any(said => said.who == who and said.text == text)
   })
 
-  at_work = Set.of(@history.map(said => said.who)).count(one => not is_dropped(@history, one))
+  at_work = Set.of(@history.votes.map(said => said.who)).count(one => not is_dropped(@history, one))
   min((2 * open).ceil_div(at_work), open)
 }
 
@@ -135,7 +219,7 @@ fn Model.tests_due(self, who: Int, on_offer: Int) -> (Int, Int) {
     return (min(4 - answered, on_offer), min(4 - answered, on_offer))
   }
 
-  left = test_count - answered
+  left = tests_in_use(@history) - answered
   if left == 0 { return (0, 0) }
   if left > answered or left >= @share(who).ceil_div(9) { (1, 1) } else { (0, 1) }
 }
@@ -143,6 +227,11 @@ fn Model.tests_due(self, who: Int, on_offer: Int) -> (Int, Int) {
 fn Model.ask(edit self, who: Int, labeler: scenarios.TestClient, project: Str) -> Given? {
   if is_dropped(@history, who) {
     expect labeler.post("{project}/pages", "").status() == 403
+    return none
+  }
+
+  if not @pages.has(who) and tests_in_use(@history) < 4 {
+    expect labeler.post("{project}/pages", "").text_at("error") == "not_ready"
     return none
   }
 
@@ -163,22 +252,42 @@ fn Model.ask(edit self, who: Int, labeler: scenarios.TestClient, project: Str) -
   page
 }
 
+fn Model.change(edit self, id: ItemId, animal: Animal?, ann: scenarios.TestClient, project: Str) {
+  (path, text) = ("{project}/items/{id}/answer", (real_texts() + test_texts())[id])
+  if animal is some(answer) {
+    expect ann.put(path, json.object().put("answer", answer.name).finish()).status() == 204
+    @history.answers[text] = answer.name
+  } else {
+    expect ann.delete(path).status() == 204
+    _ = @history.answers.swap_remove(text)
+  }
+}
+
 fn expect_agreement(steps: [Step]) {
   with_server(() => {
     ann = sign_up("ann")
     project = new_project(ann, terms)
     upload(ann, project, items: item_count, tests: test_count)
     team = ["bo", "cy", "di"].map(name => hire(ann, project, name))
-    var model = Model {}
+    var model = Model {
+      history: History { answers: Map.of(test_texts(), text => (text, truth(text))) },
+    }
+
     for step in steps {
       match step {
         :ask(who) => _ = model.ask(who, team[who], project)
         :work(who, manner) => {
           page = model.ask(who, team[who], project) else continue
           expect answer(team[who], project, page, text => label(manner, text)).status() == 204
-          model.history += page.texts.map(text => Said { who, text, label: label(manner, text) })
+          model.history.votes += page.texts.map(text => Said {
+            who,
+            text,
+            label: label(manner, text),
+          })
+
           _ = model.pages.swap_remove(who)
         }
+        :change(id, animal) => model.change(id, animal, ann, project)
         :let_holds_end => {
           wait(15m)
           model.holders = Set()
@@ -189,14 +298,12 @@ fn expect_agreement(steps: [Step]) {
         }
       }
 
-      export =
-        json.try_decode<Export>(ann.get("{project}/export").body) else panic("that isn't an export")
-      expect_export(model.history, export)
+      expect_reports(model.history, ann, project)
     }
   })
 }
 
-test "pages and exports agree with a plain model" (steps: List<Step>) with scenarios {
+test "pages and reports agree with a plain model" (steps: List<Step>) with scenarios {
   set_time_limit(120s)
   expect_agreement(steps)
 }
@@ -213,6 +320,27 @@ test "long runs agree with a plain model" with scenarios {
       5..=6 => :work(who, :careful)
       7..=8 => :work(who, :calls_foxes_dogs)
       else => :work(who, :careless)
+    }
+  }))
+}
+
+// Most of the changes are to tests, so that labelers often fall and come back with a page out. The
+// likelier a change is to be a DELETE, the likelier the project is to run short of tests.
+test "long runs in which the manager keeps changing answers agree with a plain model"
+    with scenarios {
+  set_time_limit(120s)
+  seed = each(0..30)
+  var rng = random.new(seed)
+  expect_agreement(List.filled_by(50, _ => {
+    who = rng.below(3)
+    animal: Animal? = if rng.below(4) <= seed % 3 { none } else { Animal.all[rng.below(3)] }
+    match rng.below(12) {
+      0..=2 => Step.ask(who)
+      3 => :let_holds_end
+      4..=5 => :work(who, :careful)
+      6 => :work(who, :calls_foxes_dogs)
+      7 => :change(rng.below(item_count), animal)
+      else => :change(item_count + rng.below(test_count), animal)
     }
   }))
 }
