@@ -1,4 +1,6 @@
-import server/scenarios { kill, start, wait }
+import tasks
+import server/scenarios { Reply, kill, start, wait }
+import server/two_worlds
 import ./clients { answer, hire, new_project, take_page, truth, upload, with_server, work_once }
 import ./spam { Team, as_bo, ids, texts }
 
@@ -257,6 +259,62 @@ test "a change that's refused, or isn't needed, changes nothing" {
     team.set_answer(0, "ham")
     for item in [1, 9] { team.delete_answer(item) }
     expect team.everything() == at_first
+  })
+}
+
+// Each page is answered before, between or after the changes, and has to end up scored the same.
+test "changes that race with answers, and with each other, leave exact scorecards" {
+  set_time_limit(120s)
+  with_server(() => {
+    team = Team.before_work()
+    of_bo = take_page(team.bo, team.path) else panic("there's work")
+    wait(15m)
+    of_cy = take_page(team.cy, team.path) else panic("there's work")
+    statuses = simulate(only: [], () => tasks.map_index(6, i => match i {
+      0 => answer(team.bo, team.path, of_bo, as_bo).status()
+      1 => answer(team.cy, team.path, of_cy, _ => "spam").status()
+      2 | 3 => team.ann.put(team.answer_path(8), `{"answer":"ham"}`).status()
+      4 => team.ann.delete(team.answer_path(9)).status()
+      else => team.ann.put(team.answer_path(0), `{"answer":"spam"}`).status()
+    }))
+
+    expect statuses.all(status => status == 204)
+    expect team.standings() == ["bo on_trial 0/4", "cy on_trial 1/4"]
+    expect team.exported(0) == "settled spam ham null 2"
+    for item in 1..5 { expect team.exported(item) == "labeled ham ham 83.99 2" }
+  })
+}
+
+type Change = correct(Int) | withdraw(Int) | settle(Int)
+
+fn make(team: Team, change: Change) -> Reply {
+  match change {
+    :correct(item) | :settle(item) => team.ann.put(team.answer_path(item), `{"answer":"ham"}`)
+    :withdraw(item) => team.ann.delete(team.answer_path(item))
+  }
+}
+
+// Cy has answered the page, and Bo has it out. Both call everything spam.
+test "labelers are sent the same bytes, whichever text was corrected, withdrawn or settled" {
+  set_time_limit(120s)
+  other = each(Change.correct(9), :withdraw(7), :settle(0))
+  two_worlds.run(with_server, worlds => {
+    team = Team.before_work()
+    _ = take_page(team.bo, team.path)
+    wait(15m)
+    _ = work_once(team.cy, team.path, _ => "spam")
+
+    // This spare keeps the project ready if a test is withdrawn.
+    expect team.upload([10], "spam").status() == 200
+    _ = worlds.secretly_either(
+      owner: team.ann,
+      outsiders: [team.bo, team.cy],
+      () => make(team, :correct(8)),
+      () => make(team, other),
+    )
+
+    expect work_once(team.bo, team.path, _ => "spam").size == 10
+    for labeler in [team.bo, team.cy] { expect take_page(labeler, team.path) is none }
   })
 }
 
