@@ -1,0 +1,77 @@
+// Times the manager's changes in the largest project: 20,000 texts in 50 categories, with a test
+// that all of its 200 labelers have voted on.
+import exec
+import json { Json }
+import web
+import ./built { Created, NewItem, Page, sign_up, start }
+
+const item_count = 20_000
+const labeler_count = 200
+
+data Scores { tests: Int, mistakes: Int }
+data Labelers is Json { labelers: List<Scores> }
+
+// The first five are the tests, so each labeler's first page has them all.
+fn new_item(number: Int) -> NewItem {
+  NewItem { text: "{number} ".pad_end(2_000, 'x'), answer: if number < 5 { "c0" } else { none } }
+}
+
+fn answer_a_page(labeler: web.Client, id: Str) {
+  page =
+    json.decode<Page>(labeler.request("/projects/{id}/pages", web.Request { method: "POST" }).body)
+  labels = json.object().put("labels", List.filled(page.texts.size, "c0")).finish()
+  _ = labeler.post("/projects/{id}/pages/{page.id}/labels", :json(labels))
+}
+
+fn change(manager: web.Client, id: Str, number: Int, answer: Str?) {
+  request = match answer {
+    some(name) => web.Request {
+      method: "PUT",
+      body: :json(json.object().put("answer", name).finish()),
+    }
+    none => web.Request { method: "DELETE" }
+  }
+
+  asked = Clock.monotonic()
+  _ = manager.request("/projects/{id}/items/{number}/answer", request)
+  wait = Clock.monotonic() - asked
+  Console.print("a {request.method} for item {number} took {wait}")
+  if wait >= 1s { panic("a change took a second or more") }
+}
+
+fn check_scores(manager: web.Client, id: Str, expected: Scores) {
+  listed = json.decode<Labelers>(manager.request("/projects/{id}/labelers", web.Request {}).body)
+  if listed.labelers != List.filled(labeler_count, expected) { panic("a scorecard is wrong") }
+}
+
+fn main() {
+  var server = start()
+  manager = sign_up("ann")
+  project = json.object().put("name", "Large").put("categories", List.filled_by(50, i => "c{i}"))
+  id = manager.post_json<Created>(
+    "/projects",
+    project.object("terms", json.object().put("trial_tests", 5)).finish(),
+  ).id
+  for from in 0..item_count by 10_000 {
+    items = json.object().put("items", List.filled_by(10_000, i => new_item(from + i))).finish()
+    _ = manager.post("/projects/{id}/items", :json(items))
+  }
+
+  for i in 0..labeler_count {
+    labeler = sign_up("labeler{i}")
+    _ = manager.request("/projects/{id}/labelers/labeler{i}", web.Request { method: "PUT" })
+    answer_a_page(labeler, id)
+  }
+
+  change(manager, id, 0, "c49")
+  check_scores(manager, id, Scores { tests: 5, mistakes: 1 })
+  change(manager, id, 1, none)
+  change(manager, id, item_count - 1, "c1")
+
+  _ = exec.stop(server, :kill, 0s)
+  server = start()
+  check_scores(manager, id, Scores { tests: 4, mistakes: 1 })
+  change(manager, id, 1, "c2")
+  check_scores(manager, id, Scores { tests: 5, mistakes: 2 })
+  if exec.stop(server, :term, 10s) is not :exited(0) { panic("the server didn't stop cleanly") }
+}
