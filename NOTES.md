@@ -37,7 +37,7 @@ None.
   test has to come with its current answer, and a real item with none, even if it's settled.
   Anything else is 409 `answer_differs`, as a withdrawn test always is.
 - A change to an answer is checked for its caller, then its item, and then its body, so 404 comes
-  before 400.
+  before 400. A body that's empty or isn't JSON is 400 with no `field`.
 - A withdrawn test goes on no new page, is scored for nobody and isn't counted in scheduling tests.
   A vote on it, from a page that was already out, is kept, and is scored if the test is restored.
 - A request for a new page gets 409 `not_ready` while the project has fewer than `trial_tests` tests

@@ -52,9 +52,12 @@ If it's set but empty, the server doesn't start.
 | `GET /projects` | a member | Lists the projects that they're `managing` and `labeling` |
 | `POST /projects` | a member | Takes `{name, categories, terms}`, and makes them its manager |
 | `POST /projects/:id/items` | manager | Takes `{items: [{text, answer}]}`, and returns their `ids`. An item with an `answer` is a test |
+| `GET /projects/:id/tests` | manager | Each test's `answer`, `votes`, `mistakes` and what was `said`, with the most mistakes first |
+| `PUT /projects/:id/items/:item_id/answer` | manager | Takes `{answer}`. Corrects or restores a test, or settles a real item |
+| `DELETE /projects/:id/items/:item_id/answer` | manager | Withdraws a test, or hands a settled item back to its votes |
 | `PUT`, `DELETE /projects/:id/labelers/:name` | manager | Adds or removes a labeler |
 | `GET /projects/:id/labelers` | manager | Each one's standing, tests, mistakes and confusions |
-| `GET /projects/:id` | manager | The terms, and how many items have each status |
+| `GET /projects/:id` | manager | The terms, and how many texts are `tests`, are `withdrawn` or have each status |
 | `GET /projects/:id/export` | manager | The `labeled` and `unresolved` items, without the tests |
 | `POST /projects/:id/pages` | labeler | Returns `{id, categories, texts}`, with up to 10 texts, or 204 if there's no work just now |
 | `POST /projects/:id/pages/:page_id/labels` | labeler | Takes `{labels}`, one for each text, in order |
@@ -91,10 +94,30 @@ is a if S is T, and otherwise (1 − a) / (k − 1).
 An item's votes are combined by Bayes' rule, and its `confidence` is the percentage chance of the
 likeliest category. It's `labeled` if that reaches `min_confidence`. Otherwise it's unresolved, as
 `needs_votes` while it's still on offer, and then as `at_vote_limit`. Verdicts are worked out afresh
-for each request, so they never rest on a labeler who has since fallen below the floor.
+for each request, so they never rest on a labeler who is now below the floor.
 
 The confidence is an estimate. It assumes that categories are equally common, that labelers err
 independently, and that the tests are like the real texts.
+
+## Correcting tests and settling items
+
+A wrong answer on a test counts against the labelers who got it right. To find one, look at the top
+of `GET /projects/:id/tests`, which counts everyone's votes, even if they're removed or below the
+floor. Then correct it, or withdraw it if it has no clear answer:
+
+```sh
+curl -s -H "$ann" -X PUT $project/items/1/answer --json '{"answer": "ham"}'
+curl -s -H "$ann" -X DELETE $project/items/1/answer
+```
+
+Everyone who voted on it is rescored at once. So a labeler may fall below the floor, come back from
+it or be on trial again, and the labels follow. No vote is lost, and a change can be undone. A
+withdrawn test is listed with a null `answer`. If fewer than `trial_tests` are left in use, nobody
+gets a new page until there are enough again.
+
+On a real item, the same `PUT` settles it, whatever its votes, and scores nobody. It's exported
+among the `labeled`, with the status `settled`, that `label` and a null `confidence`. Its
+`best_guess` and `votes` still follow the votes. A page that's already out never changes.
 
 ## What a labeler can learn about the tests
 
@@ -107,8 +130,9 @@ No text is marked as a test, and a page's order is random. But its size says som
 
 Except on a page of one, that doesn't say which text is which. Two refusals say something too:
 `not_ready` that the project has too few tests, and `below_floor` that the labeler got a test wrong
-on their last page. Tests that read differently can also be spotted, and so can those that labelers
-compare with each other.
+on their last page, or that the manager has changed one that they met. If either starts or stops
+between pages, a labeler can guess that a test was changed, but isn't told which. Tests that read
+differently can also be spotted, and so can those that labelers compare with each other.
 
 ## What's proved, and what's tested
 
@@ -120,10 +144,14 @@ saved:
   while they're in the project and not below the floor.
 - A new page has nothing twice, and nothing that its labeler has voted on. It stays theirs until
   they've voted on all of it.
-- A scorecard starts blank. It changes only when its labeler answers a page, and then by exactly
-  their votes on that page's tests. Their count of real votes follows the page's other items.
+- A scorecard starts blank, and changes in only two ways. When its labeler answers a page, it gains
+  exactly their votes on that page's tests that aren't withdrawn. When a test is corrected,
+  withdrawn or restored, each vote on it moves from the old answer to the new one. So it's always
+  the tally of their votes against the current answers, and settling an item scores nobody.
+- A labeler's count of real votes follows the real items of the pages that they answer.
 - A project's manager is whoever created it, and is never added as its labeler. Only they add texts,
-  tests and labelers, or remove a labeler. Texts, answers and terms never change.
+  tests and labelers, remove a labeler, change a test's answer, or settle or reopen an item.
+- Texts and terms never change. A real item never becomes a test, nor a test a real item.
 - Each new item has a text, and leaves no gap in its project's numbers.
 
 **Proved of every item and scorecard:**
@@ -137,15 +165,20 @@ saved:
   verdict is what it would be had they never voted.
 - A verdict counts no more votes than the limit, and is `labeled` exactly when its confidence
   reaches the threshold. Working out that confidence, and the best guess, is only tested.
-- The list behind the export and the progress report has every real item with its verdict, and no
-  test. Sorting it into `labeled` and `unresolved`, and counting it, are only tested.
+- The list behind the export and the progress report has every real item, with its verdict and any
+  answer that settles it, and no test, withdrawn or not. Sorting it into `labeled` and `unresolved`,
+  and counting it, are only tested.
+- A settled item is exported with the manager's answer as its label, and with no confidence. Any
+  other has a label only if its verdict is `labeled`.
 
 **Proved of pages and answers:**
-- A real item is chosen for a page only while it needs votes and nobody holds it. One that does, and
-  that the labeler hasn't voted on, is left off only if the page is full. That the route then saves
-  just those items, and holds them for 15 minutes, is only tested.
+- A settled item or a withdrawn test is never chosen for a page.
+- Any other real item is chosen only while it needs votes and nobody holds it, and someone who is
+  removed or below the floor holds nothing. One that's free and needs votes, and that the labeler
+  hasn't voted on, is left off only if the page is full. That the route then saves just those items,
+  and holds them for 15 minutes, is only tested.
 - A page is chosen with as many tests as are wanted, unless they'd be over half of it, or the
-  labeler has answered all of the project's others.
+  labeler has answered all of the others that are in use.
 - The function that says how many are wanted follows the schedule in NOTES.md for the trial and for
   the first half of the tests, and the one for a share follows its formula. That the route uses them
   with the right counts, and how the later tests are spread, are only tested.
@@ -160,20 +193,25 @@ saved:
   texts were dealt, how many tests the project has, and whether they're below the floor.
 - Given the same texts and the same seed, a page's order is the same whichever of them are tests.
 
-Those three stop at `give_page` and `take_answers`. They don't cover the handlers around them, the
-first look for work that answers 204, or the other routes, which are tested in two worlds. Nor do
-they cover which texts are dealt, or how long a reply takes.
+So neither reply says which text was corrected, withdrawn or settled. Those three stop at
+`give_page` and `take_answers`. They don't cover the handlers around them, the first look for work
+that answers 204, or the other routes, which are tested in two worlds. Nor do they cover which texts
+are dealt, or how long a reply takes.
 
 **Only tested:**
 - The arithmetic of weights and confidence, against exact arithmetic, with ties. With simulated
   labelers, labels called 95% sure are right at least that often.
-- The whole server, against a plain model of its pages, holds and exports.
+- The whole server, against a plain model of its pages, holds, scorecards and reports, while the
+  manager changes answers. That covers the list of tests, and that a request changes the item that
+  it names.
+- That an upload is refused unless it agrees with an item's current answer.
 - That in what labelers are sent, a test is equally likely in each position, and tests keep coming
   to the end, both for a labeler who is given every item and in teams of up to 12.
 - That the chance of a later test follows the labeler's share. That covers who is at work, and the
-  estimate of how many items need votes.
+  estimate of how many items need votes, which leaves out those that are settled or withdrawn.
 - That a labeler above the floor is sent the same bytes whether they got a test right or wrong, and,
-  in a project that fits on one page, whichever of its texts are the tests.
+  in a project that fits on one page, whichever of its texts are the tests, and whichever the
+  manager has changed.
 - That dealing a page looks at the same items however many tests it gets, or its labeler has left,
   and that the sample behind a share is the same whatever it finds.
 - That the built server deals a page, and saves its answers, about as quickly with a test as
@@ -183,6 +221,7 @@ they cover which texts are dealt, or how long a reply takes.
 - That any name which can sign up can be added to a project.
 - That no request without a body stores more than a short row or two.
 - That only the manager sees results, and that teams are kept apart.
-- That accepted answers and uploads survive crashes and disk faults, and that a team can work at
-  once.
+- That accepted answers, uploads and corrections survive crashes and disk faults, and that a team
+  can work at once, even while its tests are changed.
+- That a change takes under a second in the largest project, with 200 labelers to rescore.
 - The limits on projects, labelers and items. The largest project is run through the built server.
