@@ -91,6 +91,7 @@ fn rescore_voters(edit state: State, project_id: Str, test: Item, old_answer: Ca
       )
     }
 
+    // Nobody votes twice, so this doesn't disturb a scorecard that's already done.
     prove every i in 0..done { test.votes[i].labeler != vote.labeler }
     var labeler =
       state.labelers.get((project_id, vote.labeler)) else panic("a labeler's row is never removed")

@@ -88,7 +88,6 @@ pub fn a_page_marks_no_test(
     return proof_only(true)
   }
 
-  prove identical(one.texts, other.texts) and identical(one.projects, other.projects)
   prove (in_one is :refused(_)) == (in_other is :refused(_))
   proof_only(identical(in_one, in_other))
 }
