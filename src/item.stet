@@ -46,6 +46,9 @@ pub fn Item.is_test(self) -> Bool { @kind is :test(_) }
 
 // What its votes are scored against, if they're scored at all.
 pub fn Item.answer(self) -> Category? {
+  // The rules for scorecards go by this too, so they wouldn't notice if settling scored someone.
+  claim if @is_real() or @kind is :withdrawn { result is none }
+
   if @kind is :test(answer) { answer } else { none }
 }
 
