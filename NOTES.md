@@ -1,7 +1,12 @@
 # Notes
 
 ## Open questions
-None.
+- **Should handing a project to one of its labelers remove them from the team?** The handover ticket
+  lets a manager name any member, but by rule 7 a manager is never a labeler. Removing them would
+  strand their page, and the team is to work on undisturbed. So for now that's 409 `is_labeler`, and
+  the manager has to remove them first.
+- **Should a former manager be kept from labeling?** They may remember the tests, and so score better
+  than they deserve. For now the new manager may add them, like any other member.
 
 ## What must always hold
 1. Nobody labels the same item twice.
@@ -22,6 +27,8 @@ None.
 10. While a join code is set, nobody gets an account without it. It's in no reply, log or saved data.
 11. Nothing that a labeler is sent says which text was corrected, withdrawn or settled.
 12. A real item never becomes a test, nor a test a real item.
+13. A project has exactly one manager at every moment, and only they can hand it over.
+14. A handover changes no item, vote, scorecard or label.
 
 ## Other rules
 - The join code is checked before the name and the password are judged, so without it a name that's
@@ -31,7 +38,13 @@ None.
 - A manager may add any member but themselves, without asking them. To anyone else, a project's
   routes answer 404. Accounts, projects and items can't be deleted.
 - A name can't have an @ after its first character, as an email address does. That's 400 `bad_name`.
-  An account that already has such a name can log in and manage, but can't be added as a labeler.
+  An account that already has such a name can log in and manage, but can't be added as a labeler or
+  be handed a project, even one that it gave away.
+- A handover is checked for its caller, the name, that member's 100 projects, and last whether they
+  label for this one. A labeler who is below the floor is still a labeler.
+- A removed labeler can be made the manager. Their votes still count, and they stay in the list of
+  labelers, but they can't be added again while they manage it.
+- An export or a list of tests that began before a handover is still sent to its end.
 - An upload is saved whole or not at all, and so is a change to an answer with its rescoring.
 - Equal texts are one item, so a text that the project already has, byte for byte, keeps its id. A
   test has to come with its current answer, and a real item with none, even if it's settled.
@@ -63,6 +76,7 @@ None.
   answer is 409 `not_current_page`.
 - A request for a page ignores an `idempotency-key`. On a project's other writes, a repeat under the
   same key gets the first reply for a day, so an answer that's retried that way gets 204 again.
+  That's so even for a manager who has since handed the project over, and nothing is done again.
 - A page's real items are kept from other labelers for 15 minutes. A later answer is still accepted.
   If it takes an item past the vote limit, it counts only once an earlier voter is dropped.
 - A labeler who is below the floor gets 403 `below_floor`. Their votes don't use up the vote limit,
