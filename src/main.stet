@@ -12,6 +12,7 @@ import server/saved_state
 import ./access { JoinCode }
 import ./accounts
 import ./corrections
+import ./handover
 import ./labelers
 import ./pages
 import ./projects
@@ -24,6 +25,7 @@ import ./uploads
 fn add_routes(edit router: http.Router<Text>) {
   accounts.add_routes(edit router)
   projects.add_routes(edit router)
+  handover.add_routes(edit router)
   labelers.add_routes(edit router)
   uploads.add_routes(edit router)
   pages.add_routes(edit router)

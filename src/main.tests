@@ -19,6 +19,10 @@ fn set_up_team(name: Str) -> Customer {
   _ = work_once(labeler, project, truth)
   expect manager.put("{project}/items/30/answer", `{"answer":"cat"}`).status() == 204
   expect take_page(leaver, project) is not none
+
+  // The access test copies this handover. Without one, it would give away the team's own project.
+  _ = sign_up("{name}_heir")
+  expect manager.put("{new_project(manager)}/manager/{name}_heir", "").status() == 204
   Customer {
     people: [manager, labeler],
     refused: [(labeler, "/projects/:id/* except /projects/:id/pages/*")],

@@ -13,12 +13,17 @@ pub fn add_routes(edit router: http.Router<Text>) {
   router.write("POST /projects", create)
 }
 
+// A project counts for whoever manages it now.
+pub fn is_at_limit(state: State, member: Str) -> Bool {
+  state.projects.count_by(it => it.manager, member) >= max_projects_per_manager
+}
+
 data NewProject is Json { name: Name, categories: Categories, terms: Terms = Terms {} }
 data ProjectView is Json { id: Text, name: Text, categories: Categories, terms: Terms }
 
 fn create(caller: SignedIn<Text>, request: Request, new: NewProject) -> Response {
   database.write(request, caller, (state, tx) => {
-    if state.projects.count_by(it => it.manager, tx.user_id) >= max_projects_per_manager {
+    if is_at_limit(state, tx.user_id) {
       fail error.conflict("you have too many projects", code: "too_many_projects")
     }
 

@@ -118,6 +118,11 @@ fn State.is_manager(self, user_id: Str, project_id: Str) -> Bool {
   @projects.get(project_id) is some(project) and project.manager == user_id
 }
 
+// Someone who is below the floor still is one, since a correction can bring them back.
+pub fn State.is_labeler(self, user_id: Str, project_id: Str) -> Bool {
+  @labelers.get((project_id, user_id)) is some(labeler) and labeler.is_active
+}
+
 // A rule asks this for each vote, so it doesn't copy the scorecard, as `get` would.
 fn State.page(self, project_id: Str, member: Str) -> Page? {
   try @labelers.read((project_id, member), labeler => copy labeler.page)
@@ -189,19 +194,39 @@ pub State is saved_state.Stored {
     State { projects, labelers, items, texts } = after
 
     // Votes refer to categories by position, and a lower floor would bring dropped votes back.
-    projects_are_fixed = projects.all_old_rows(before.projects, _ => false)
+    projects_are_fixed = projects.all_changes(before.projects, (_, was, now) => {
+      some(old_project) = was else return true
+      now is some(project) and project == Project { ..old_project, manager: project.manager }
+    })
+
     kept_projects_are_fixed =
-      tx.keeps_rule("a project's manager, categories and terms never change", projects_are_fixed)
+      tx.keeps_rule("nothing about a project changes but its manager", projects_are_fixed)
     proved require kept_projects_are_fixed
 
-    creator_manages = projects.all_new_values(
-      before.projects,
-      project => project.manager,
-      manager => manager == tx.user_id,
+    manager_hands_over = projects.all_changes(before.projects, (_, was, now) => {
+      match (was, now) {
+        (none, some(project)) => project.manager == tx.user_id
+        (some(old_project), _) => old_project.manager == tx.user_id
+        (none, none) => true
+      }
+    })
+
+    kept_manager_hands_over = tx.keeps_rule(
+      "a project's manager is whoever created it, or was handed it by the last one",
+      manager_hands_over,
     )
-    kept_creator_manages =
-      tx.keeps_rule("a project's manager is whoever created it", creator_manages)
-    proved require kept_creator_manages
+    proved require kept_manager_hands_over
+
+    // Labels are worked out from these tables and the terms, so they stay as they were too.
+    handover_is_alone = projects.all_old_rows(before.projects, _ => {
+      labelers.all_changes(before.labelers, (_, _, _) => false)
+        and items.all_changes(before.items, (_, _, _) => false)
+        and texts.all_changes(before.texts, (_, _, _) => false)
+    })
+
+    kept_handover_is_alone =
+      tx.keeps_rule("a handover changes no labeler, item or text", handover_is_alone)
+    proved require kept_handover_is_alone
 
     manager_picks_labelers = labelers.all_changes(before.labelers, ((id, _), was, now) => {
       was?.is_active == now?.is_active or before.is_manager(tx.user_id, id)
@@ -211,11 +236,17 @@ pub State is saved_state.Stored {
       tx.keeps_rule("only the manager adds or removes a labeler", manager_picks_labelers)
     proved require kept_manager_picks_labelers
 
-    // They know which items are tests.
-    manager_is_no_labeler = labelers.all_changes(before.labelers, ((id, member), was, _) => {
-      was is not none or not after.is_manager(member, id)
+    // They know which items are tests. A removed labeler may become the manager, but stays removed.
+    manager_is_not_added = labelers.all_changes(before.labelers, ((id, member), was, now) => {
+      was?.is_active == now?.is_active or not after.is_manager(member, id)
     })
 
+    labeler_is_not_named = projects.all_changes(before.projects, (id, was, now) => {
+      (some(_), some(project)) = (was, now) else return true
+      not after.is_labeler(project.manager, id)
+    })
+
+    manager_is_no_labeler = manager_is_not_added and labeler_is_not_named
     kept_manager_is_no_labeler =
       tx.keeps_rule("a manager can't be their own labeler", manager_is_no_labeler)
     proved require kept_manager_is_no_labeler

@@ -75,11 +75,19 @@ fn answered() -> State {
   state
 }
 
-test "a project never changes" {
+test "nothing about a project changes but its manager" {
+  rule = "nothing about a project"
   expect is_allowed("ann", _ => {})
-  expect not is_allowed("ann", state => state.projects.remove("p"))
-  expect not is_allowed("ann", state => {
-    _ = state.projects.update("p", project => { project.terms.accuracy_floor = 0 })
+  expect breaks(rule, "ann", state => state.projects.remove("p"))
+  expect breaks(rule, "ann", state => {
+    _ = state.projects.update("p", project => {
+      project.manager = each("ann", "cy")
+      match each(0..3) {
+        0 => project.terms.accuracy_floor = 0
+        1 => project.categories = ["dog", "cat"]
+        else => project.name = "Birds"
+      }
+    })
   })
 }
 
@@ -92,6 +100,40 @@ test "a project's manager is whoever created it" {
 test "a manager can't be their own labeler" {
   ann = Labeler { name: "ann", card: Scorecard(2) }
   expect breaks("a manager can't", "ann", state => state.labelers.insert(("p", "ann"), ann))
+}
+
+fn hand_to(edit state: State, member: Str) {
+  expect state.projects.update("p", project => { project.manager = member })
+}
+
+test "only the manager hands a project over" {
+  expect is_allowed("ann", state => hand_to(edit state, "cy"))
+  expect breaks("a project's manager is", each("bo", "cy", ""), state => hand_to(edit state, "cy"))
+}
+
+test "a handover changes no labeler, item or text" {
+  expect breaks("a handover changes", "ann", state => {
+    hand_to(edit state, "cy")
+    match each(0..3) {
+      0 => change_bo(edit state, bo => { bo.is_active = false })
+      1 => set_answer(edit state, 0, 1)
+      else => state.texts.insert(("p", 3), "barks")
+    }
+  })
+}
+
+test "a labeler becomes the manager only once they're removed, and then stays removed" {
+  rule = "a manager can't"
+  expect breaks(rule, "ann", state => hand_to(edit state, "bo"))
+
+  var before = example()
+  change_bo(edit before, bo => { bo.is_active = false })
+  expect broken_rule(before, "ann", state => hand_to(edit state, "bo")) is none
+
+  hand_to(edit before, "bo")
+  expect breaks_from(before, rule, "bo", state => {
+    change_bo(edit state, bo => { bo.is_active = true })
+  })
 }
 
 test "only the manager adds or removes a labeler" {

@@ -1,0 +1,33 @@
+// The route by which a manager hands a project to another member.
+import error
+import server/http { Request, Response, SignedIn }
+import server/verbs { Verbs }
+import ./access { Managing }
+import ./projects
+import ./state { database, State }
+
+pub fn add_routes(edit router: http.Router<Text>) {
+  router.write("PUT /projects/:id/manager/:name", put_manager)
+}
+
+fn put_manager(caller: SignedIn<Text>, request: Request, id: Str, name: Str) -> Response {
+  database.write(request, caller, (state, tx) => {
+    managing = access.as_manager(state, tx.user_id, id)
+    member = tx.members.by_name(name) else fail error.not_found("nobody has that name")
+    hand_over(edit state, managing, member.id)
+    http.empty(204)
+  })
+}
+
+fn hand_over(edit state: State, managing: Managing, member: Str) {
+  if member == managing.project.manager { return }
+  if projects.is_at_limit(state, member) {
+    fail error.conflict("that member has too many projects", code: "too_many_projects")
+  }
+
+  if state.is_labeler(member, managing.id) {
+    fail error.conflict("a manager can't be a labeler, so remove them first", code: "is_labeler")
+  }
+
+  _ = state.projects.update(managing.id, project => { project.manager = member })
+}

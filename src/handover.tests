@@ -1,0 +1,194 @@
+import server/scenarios { Reply, TestClient, kill, start }
+import ./clients { answer, new_project, sign_up, take_page, with_server }
+import ./spam { Team, texts }
+
+with scenarios
+
+fn name_manager(caller: TestClient, project: Str, name: Str) -> Reply {
+  caller.put("{project}/manager/{name}", "")
+}
+
+// A Team's methods act as its `ann`, so the one that's returned has the new manager in her place.
+fn hand_to(team: Team, member: TestClient) -> Team {
+  expect name_manager(team.ann, team.path, member.name).status() == 204
+  Team { ..team, ann: member }
+}
+
+// The paths of the projects in one of a member's two lists.
+fn listed(member: TestClient, list: Str) -> List<Text> {
+  reply = member.get("/projects")
+  List.filled_by(reply.int_at("{list}.size"), at => "/projects/{reply.text_at("{list}.{at}.id")}")
+}
+
+fn manages(member: TestClient, project: Str) -> Bool {
+  is_listed = listed(member, "managing").has(project)
+  expect member.get("{project}/export").status() == if is_listed { 200 } else { 404 }
+  is_listed
+}
+
+fn is_conflict(reply: Reply, code: Str) -> Bool {
+  reply.status() == 409 and reply.text_at("error") == code
+}
+
+test "the new manager sees just what the old one did, who is shut out, even after a restart" {
+  with_server(() => {
+    (team, di, _) = (Team(), sign_up("di"), sign_up("ed"))
+    Team { path, ann, .. } = team
+    at_first = team.everything()
+    under_di = hand_to(team, di)
+    for _ in 0..2 {
+      for route in ["", "/export", "/labelers", "/tests"] {
+        expect ann.get("{path}{route}").status() == 404
+      }
+
+      for refused in [
+        team.upload([10]),
+        ann.put("{path}/labelers/ed", ""),
+        ann.delete("{path}/labelers/cy"),
+        ann.put(team.answer_path(8), `{"answer":"ham"}`),
+        ann.delete(team.answer_path(8)),
+        name_manager(ann, path, "ann"),
+      ] {
+        expect refused.status() == 404
+      }
+
+      expect under_di.everything() == at_first
+      expect listed(di, "managing") == [path]
+      expect listed(ann, "managing") == [] and listed(ann, "labeling") == []
+      kill()
+      start([])
+    }
+  })
+}
+
+test "the new manager can change the project, and hand it on or back" {
+  with_server(() => {
+    (team, di, ed) = (Team(), sign_up("di"), sign_up("ed"))
+    under_di = hand_to(team, di)
+    for test in [8, 9] { under_di.set_answer(test, "ham") }
+    expect under_di.upload([10]).json_at("ids") == "[10]"
+    _ = hand_to(hand_to(under_di, ed), team.ann)
+
+    expect team.standings() == ["bo trusted 0/5", "cy below_floor 2/5"]
+    for item in 0..5 { expect team.exported(item) == "labeled ham ham 91.72 1" }
+    expect team.exported(10) == "needs_votes null null null 0"
+    expect not manages(di, team.path) and not manages(ed, team.path)
+  })
+}
+
+test "the team works on, and a page that's out can still be answered" {
+  with_server(() => {
+    team = Team()
+    Team { path, bo, cy, .. } = team
+    expect team.upload([10, 11, 12]).status() == 200
+    page = take_page(cy, path) else panic("there's work")
+    expect page.texts.sorted() == texts([10, 11, 12])
+    sent = cy.post("{path}/pages", "")
+
+    under_di = hand_to(team, sign_up("di"))
+    expect cy.post("{path}/pages", "").body == sent.body
+    expect answer(cy, path, page, _ => "spam").status() == 204
+    for item in 10..13 {
+      expect under_di.exported(item) == "labeled spam spam 86.76 1"
+    }
+
+    refused = bo.post("{path}/pages", "")
+    expect refused.status() == 403 and refused.text_at("error") == "below_floor"
+  })
+}
+
+test "only the manager hands a project over, to a member whose name may be in any case" {
+  with_server(() => {
+    (team, di, _) = (Team(), sign_up("di"), sign_up("ed"))
+    Team { path, ann, cy, .. } = team
+    for (caller, name, status) in [
+      (ann, "ann", 204),
+      (ann, "zed", 404),
+      (cy, "ed", 404),
+      (di, "di", 404),
+    ] {
+      expect name_manager(caller, path, name).status() == status
+      expect manages(ann, path)
+    }
+
+    // Nobody else learns that the project is there, who has an account, or who labels for it.
+    missing = name_manager(di, "/projects/missing", "ed")
+    for name in ["ann", "bo", "ed", "zed"] {
+      for caller in [cy, di] { expect name_manager(caller, path, name).body == missing.body }
+    }
+
+    expect name_manager(ann, path, "DI").status() == 204
+    expect manages(di, path)
+  })
+}
+
+test "a project counts toward the 100 of whoever manages it now" {
+  with_server(() => {
+    (team, di, _) = (Team(), sign_up("di"), sign_up("ed"))
+    own = List.filled_by(100, _ => new_project(di))
+    expect is_conflict(name_manager(team.ann, team.path, "di"), "too_many_projects")
+    expect manages(team.ann, team.path)
+
+    for name in ["di", "ed"] { expect name_manager(di, own[0], name).status() == 204 }
+    _ = hand_to(team, di)
+    one_more = di.post("/projects", `{"name":"Pets","categories":["cat","dog"]}`)
+    expect is_conflict(one_more, "too_many_projects")
+  })
+}
+
+test "a manager keeps their other projects" {
+  with_server(() => {
+    (team, di) = (Team(), sign_up("di"))
+    second = new_project(team.ann)
+    _ = hand_to(team, di)
+    expect manages(team.ann, second) and not manages(di, second)
+    expect di.get(second).status() == 404
+  })
+}
+
+test "a labeler can't be made the manager, even if they're below the floor" {
+  with_server(() => {
+    team = Team()
+    at_first = team.everything()
+    for name in ["bo", "cy", "CY"] {
+      expect is_conflict(name_manager(team.ann, team.path, name), "is_labeler")
+    }
+
+    expect team.everything() == at_first
+
+    // That's only so of the project that they label for.
+    expect name_manager(team.ann, new_project(team.ann), "cy").status() == 204
+  })
+}
+
+test "a removed labeler can be made the manager, and can't label until they've handed it on" {
+  with_server(() => {
+    team = Team()
+    Team { path, ann, cy, .. } = team
+    expect team.upload([10]).status() == 200
+    page = take_page(cy, path) else panic("there's work")
+    expect ann.delete("{path}/labelers/cy").status() == 204
+    at_first = team.everything()
+
+    under_cy = hand_to(team, cy)
+    expect is_conflict(cy.put("{path}/labelers/cy", ""), "is_manager")
+    expect cy.post("{path}/pages", "").status() == 404
+    expect answer(cy, path, page, _ => "spam").status() == 404
+    expect under_cy.everything() == at_first
+    expect listed(cy, "managing") == [path] and listed(cy, "labeling") == []
+
+    _ = hand_to(under_cy, ann)
+    expect ann.put("{path}/labelers/cy", "").status() == 204
+    expect answer(cy, path, page, _ => "spam").status() == 204
+  })
+}
+
+test "a former manager can be added as a labeler, and then can't be handed the project back" {
+  with_server(() => {
+    (team, di) = (Team(), sign_up("di"))
+    _ = hand_to(team, di)
+    expect di.put("{team.path}/labelers/ann", "").status() == 204
+    expect listed(team.ann, "labeling") == [team.path] and not manages(team.ann, team.path)
+    expect is_conflict(name_manager(di, team.path, "ann"), "is_labeler")
+  })
+}
