@@ -25,7 +25,9 @@ const name_parts: List<Text> = [
   "bo", "Cy", "@", "@example.com", ".", "/", "\\", "%", "%2F", ";", "?", "#", "+", " ", "é", "İ",
 ]
 
-test "any name is either refused, or can be added to a project and removed" (seed: Int) {
+test "any name is either refused, or can be added to a project, removed and made its manager" (
+  seed: Int,
+) {
   var rng = random.new(seed)
   with_server(() => {
     ann = sign_up("ann")
@@ -43,6 +45,8 @@ test "any name is either refused, or can be added to a project and removed" (see
       expect member.get("/projects").int_at("labeling.size") == 1
       expect ann.delete(place).status() == 204
       expect member.get("/projects").int_at("labeling.size") == 0
+      expect ann.put("{project}/manager/{name.percent_encode()}", "").status() == 204
+      expect member.put("{project}/manager/ann", "").status() == 204
     }
   })
 }

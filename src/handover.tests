@@ -1,3 +1,4 @@
+import tasks
 import server/scenarios { Reply, TestClient, kill, start }
 import ./clients { answer, new_project, sign_up, take_page, with_server }
 import ./spam { Team, texts }
@@ -190,5 +191,105 @@ test "a former manager can be added as a labeler, and then can't be handed the p
     expect di.put("{team.path}/labelers/ann", "").status() == 204
     expect listed(team.ann, "labeling") == [team.path] and not manages(team.ann, team.path)
     expect is_conflict(name_manager(di, team.path, "ann"), "is_labeler")
+  })
+}
+
+test "a repeat under the same key gets the first reply, and hands nothing over again" {
+  with_server(() => {
+    (team, di, ed) = (Team(), sign_up("di"), sign_up("ed"))
+    Team { path, ann, .. } = team
+    keyed = ann.with_header("idempotency-key", "on leave")
+    expect name_manager(keyed, path, "di").status() == 204
+    expect name_manager(di, path, "ed").status() == 204
+    for (caller, status) in [(keyed, 204), (ann, 404)] {
+      expect name_manager(caller, path, "di").status() == status
+      expect manages(ed, path) and not manages(di, path)
+    }
+
+    // Nor does it once she could hand it over again.
+    expect name_manager(ed, path, "ann").status() == 204
+    kill()
+    start([])
+    expect name_manager(keyed, path, "di").status() == 204
+    expect manages(ann, path) and not manages(di, path)
+  })
+}
+
+test "a manager who named themselves gets the first reply too, and doesn't get the project back" {
+  with_server(() => {
+    (team, di) = (Team(), sign_up("di"))
+    keyed = team.ann.with_header("idempotency-key", "still mine")
+    expect name_manager(keyed, team.path, "ann").status() == 204
+    _ = hand_to(team, di)
+    expect name_manager(keyed, team.path, "ann").status() == 204
+    expect manages(di, team.path) and not manages(team.ann, team.path)
+  })
+}
+
+// Sends both at once. A test that calls this runs many times, with the server's work in any order.
+fn race(first: fn() -> Reply, second: fn() -> Reply) -> List<Int> {
+  simulate(only: [], () => tasks.map_index(2, i => {
+    if i == 0 { first().status() } else { second().status() }
+  }))
+}
+
+test "of two handovers at once, just one is made" {
+  with_server(() => {
+    (team, di, ed) = (Team(), sign_up("di"), sign_up("ed"))
+    Team { path, ann, .. } = team
+    statuses = race(() => name_manager(ann, path, "di"), () => name_manager(ann, path, "ed"))
+    expect statuses.sorted() == [204, 404]
+    expect [manages(di, path), manages(ed, path)] == statuses.map(status => status == 204)
+    expect not manages(ann, path)
+  })
+}
+
+test "someone who is added and named at once ends up a labeler or the manager, but not both" {
+  with_server(() => {
+    (ann, di) = (sign_up("ann"), sign_up("di"))
+    path = new_project(ann)
+    statuses = race(() => name_manager(ann, path, "di"), () => ann.put("{path}/labelers/di", ""))
+    expect statuses == if manages(di, path) { [204, 404] } else { [409, 204] }
+    expect listed(di, "managing") + listed(di, "labeling") == [path]
+  })
+}
+
+test "two managers can't both fill a member's last place" {
+  set_time_limit(120s)
+  with_server(() => {
+    (ann, di, ed) = (sign_up("ann"), sign_up("di"), sign_up("ed"))
+    (of_ann, of_ed) = (new_project(ann), new_project(ed))
+    for _ in 0..99 { _ = new_project(di) }
+    statuses = race(() => name_manager(ann, of_ann, "di"), () => name_manager(ed, of_ed, "di"))
+    expect statuses.sorted() == [204, 409]
+    expect listed(di, "managing").size == 100
+  })
+}
+
+test "answers that race with a handover are saved" {
+  with_server(() => {
+    (team, di) = (Team(), sign_up("di"))
+    Team { path, ann, cy, .. } = team
+    expect team.upload([10]).status() == 200
+    page = take_page(cy, path) else panic("there's work")
+    statuses = race(() => name_manager(ann, path, "di"), () => answer(cy, path, page, _ => "spam"))
+    expect statuses == [204, 204]
+    expect Team { ..team, ann: di }.exported(10) == "labeled spam spam 86.76 1"
+  })
+}
+
+// This runs many times, with a crash, a power loss or a disk fault at each write in turn.
+test "whatever fails, a project has one manager, and a handover can be sent again" {
+  with_server(() => {
+    (team, di) = (Team(), sign_up("di"))
+    Team { path, ann, .. } = team
+    at_first = team.everything()
+    keyed = ann.with_header("idempotency-key", "on leave")
+    reply = simulate(() => name_manager(keyed, path, "di"))
+    expect manages(ann, path) != manages(di, path)
+    expect manages(di, path) or reply.end is not :status(204)
+
+    expect name_manager(keyed, path, "di").status() == 204
+    expect Team { ..team, ann: di }.everything() == at_first
   })
 }

@@ -70,7 +70,7 @@ test "no request without a body stores more than a short row or two" {
 
     for (method, pattern) in scenarios.served_routes() {
       if pattern == "/logout" { continue }  // The routes after it would only answer 401.
-      for path in scenarios.fill_in_path(pattern, [id, "bo", page.id, "0", "1"]) {
+      for path in scenarios.fill_in_path(pattern, [id, "ann", "bo", page.id, "0", "1"]) {
         for caller in [bo, ann] {
           before = stored_bytes()
           _ = caller.with_header("idempotency-key", "{method} {path}").call(method, path, "")
