@@ -171,7 +171,15 @@ type Who = Int where 0 <= it < 3
 type Manner = careful | calls_foxes_dogs | careless
 type ItemId = Int where 0 <= it < item_count + test_count
 type Animal = cat | dog | fox
-type Step = ask(Who) | work(Who, Manner) | change(ItemId, Animal?) | let_holds_end | restart
+type Member = ann | bo | ed | flo
+
+type Step =
+  | ask(Who)
+  | work(Who, Manner)
+  | change(ItemId, Animal?)
+  | hand_over(from: Member, to: Member)
+  | let_holds_end
+  | restart
 
 fn label(manner: Manner, text: Str) -> Text {
   match manner {
@@ -181,7 +189,12 @@ fn label(manner: Manner, text: Str) -> Text {
   }
 }
 
-data Model { history: History, pages: Map<Int, Given> = Map(), holders: Set<Int> = Set() }
+data Model {
+  history: History,
+  pages: Map<Int, Given> = Map(),
+  holders: Set<Int> = Set(),
+  manager: Member = :ann,
+}
 
 fn Model.may_be_given(self, who: Int, text: Str) -> Bool {
   if @history.votes.any(said => said.who == who and said.text == text) { return false }
@@ -263,12 +276,27 @@ fn Model.change(edit self, id: ItemId, animal: Animal?, ann: scenarios.TestClien
   }
 }
 
+// Bo is the only Member who is a labeler. Nothing else in the model depends on who manages.
+fn Model.hand_over(
+  edit self,
+  from: Member,
+  to: Member,
+  caller: scenarios.TestClient,
+  project: Str,
+) {
+  status = if from != @manager { 404 } else if to is :bo { 409 } else { 204 }
+  expect caller.put("{project}/manager/{to.name}", "").status() == status
+  if status == 204 { @manager = to }
+  expect caller.get(project).status() == if from == @manager { 200 } else { 404 }
+}
+
 fn expect_agreement(steps: [Step]) {
   with_server(() => {
     ann = sign_up("ann")
     project = new_project(ann, terms)
     upload(ann, project, items: item_count, tests: test_count)
     team = ["bo", "cy", "di"].map(name => hire(ann, project, name))
+    members = Map.of([ann, team[0], sign_up("ed"), sign_up("flo")], one => (copy one.name, one))
     var model = Model {
       history: History { answers: Map.of(test_texts(), text => (text, truth(text))) },
     }
@@ -287,7 +315,8 @@ fn expect_agreement(steps: [Step]) {
 
           _ = model.pages.swap_remove(who)
         }
-        :change(id, animal) => model.change(id, animal, ann, project)
+        :change(id, animal) => model.change(id, animal, members[model.manager.name], project)
+        :hand_over(from, to) => model.hand_over(from, to, members[from.name], project)
         :let_holds_end => {
           wait(15m)
           model.holders = Set()
@@ -298,7 +327,7 @@ fn expect_agreement(steps: [Step]) {
         }
       }
 
-      expect_reports(model.history, ann, project)
+      expect_reports(model.history, members[model.manager.name], project)
     }
   })
 }
@@ -341,6 +370,21 @@ test "long runs in which the manager keeps changing answers agree with a plain m
       6 => :work(who, :calls_foxes_dogs)
       7 => :change(rng.below(item_count), animal)
       else => :change(item_count + rng.below(test_count), animal)
+    }
+  }))
+}
+
+test "long runs in which the project keeps changing hands agree with a plain model" with scenarios {
+  set_time_limit(120s)
+  var rng = random.new(each(0..10))
+  expect_agreement(List.filled_by(50, _ => {
+    who = rng.below(3)
+    match rng.below(12) {
+      0..=1 => Step.ask(who)
+      2 => :work(who, :careful)
+      3 => :work(who, :calls_foxes_dogs)
+      4 => :change(rng.below(item_count + test_count), Animal.all[rng.below(3)])
+      else => :hand_over(Member.all[rng.below(4)], Member.all[rng.below(4)])
     }
   }))
 }
