@@ -1,5 +1,5 @@
 // Times the manager's changes in the largest project: 20,000 texts in 50 categories, with a test
-// that all of its 200 labelers have voted on.
+// that all of its 200 labelers have voted on. One of the changes is to hand it over.
 import exec
 import json { Json }
 import web
@@ -32,10 +32,14 @@ fn change(manager: web.Client, id: Str, number: Int, answer: Str?) {
     none => web.Request { method: "DELETE" }
   }
 
+  send_quickly(manager, "/projects/{id}/items/{number}/answer", request)
+}
+
+fn send_quickly(manager: web.Client, path: Url, request: web.Request) {
   asked = Clock.monotonic()
-  _ = manager.request("/projects/{id}/items/{number}/answer", request)
+  _ = manager.request(path, request)
   wait = Clock.monotonic() - asked
-  Console.print("a {request.method} for item {number} took {wait}")
+  Console.print("{request.method} {Str(path)} took {wait}")
   if wait >= 1s { panic("a change took a second or more") }
 }
 
@@ -67,11 +71,13 @@ fn main() {
   check_scores(manager, id, Scores { tests: 5, mistakes: 1 })
   change(manager, id, 1, none)
   change(manager, id, item_count - 1, "c1")
+  successor = sign_up("di")
+  send_quickly(manager, "/projects/{id}/manager/di", web.Request { method: "PUT" })
 
   _ = exec.stop(server, :kill, 0s)
   server = start()
-  check_scores(manager, id, Scores { tests: 4, mistakes: 1 })
-  change(manager, id, 1, "c2")
-  check_scores(manager, id, Scores { tests: 5, mistakes: 2 })
+  check_scores(successor, id, Scores { tests: 4, mistakes: 1 })
+  change(successor, id, 1, "c2")
+  check_scores(successor, id, Scores { tests: 5, mistakes: 2 })
   if exec.stop(server, :term, 10s) is not :exited(0) { panic("the server didn't stop cleanly") }
 }
