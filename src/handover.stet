@@ -20,6 +20,22 @@ fn put_manager(caller: SignedIn<Text>, request: Request, id: Str, name: Str) -> 
 }
 
 fn hand_over(edit state: State, managing: Managing, member: Str) {
+  proved require state.projects.row(managing.id) == some(managing.project)
+
+  // Anyone may be named, unless they label for the project or have 100 others.
+  claim succeeds
+    == (member == managing.project.manager
+      or ((old state).labelers.row((managing.id, member))?.is_active != true
+        and (old state).projects.count_by(it => it.manager, member) < 100))
+  claim if succeeds { state.projects.row(managing.id)?.manager == member }
+
+  // The manager gives away no other project, and nobody is taken past the limit.
+  claim state.projects.differs_only_at((old state).projects, managing.id)
+  claim every anyone: Text {
+    state.projects.count_by(it => it.manager, anyone)
+      <= max((old state).projects.count_by(it => it.manager, anyone), 100)
+  }
+
   if member == managing.project.manager { return }
   if projects.is_at_limit(state, member) {
     fail error.conflict("that member has too many projects", code: "too_many_projects")

@@ -238,7 +238,8 @@ pub State is saved_state.Stored {
 
     // They know which items are tests. A removed labeler may become the manager, but stays removed.
     manager_is_not_added = labelers.all_changes(before.labelers, ((id, member), was, now) => {
-      was?.is_active == now?.is_active or not after.is_manager(member, id)
+      is_added = was is none or (was?.is_active == false and now?.is_active == true)
+      not is_added or not after.is_manager(member, id)
     })
 
     labeler_is_not_named = projects.all_changes(before.projects, (id, was, now) => {
