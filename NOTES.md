@@ -5,8 +5,8 @@
   lets a manager name any member, but by rule 7 a manager is never a labeler. Removing them would
   strand their page, and the team is to work on undisturbed. So for now that's 409 `is_labeler`, and
   the manager has to remove them first.
-- **Should a former manager be kept from labeling?** They may remember the tests, and so score better
-  than they deserve. For now the new manager may add them, like any other member.
+- **Should a former manager be kept from labeling?** They may remember the tests, and so score
+  better than they deserve. For now the new manager may add them, like any other member.
 
 ## What must always hold
 1. Nobody labels the same item twice.

@@ -51,6 +51,7 @@ If it's set but empty, the server doesn't start.
 | `POST /login` | anyone | Takes `{name, password}`, and returns a `token`. `POST /logout` ends it |
 | `GET /projects` | a member | Lists the projects that they're `managing` and `labeling` |
 | `POST /projects` | a member | Takes `{name, categories, terms}`, and makes them its manager |
+| `PUT /projects/:id/manager/:name` | manager | Hands the project to that member |
 | `POST /projects/:id/items` | manager | Takes `{items: [{text, answer}]}`, and returns their `ids`. An item with an `answer` is a test |
 | `GET /projects/:id/tests` | manager | Each test's `answer`, `votes`, `mistakes` and what was `said`, with the most mistakes first |
 | `PUT /projects/:id/items/:item_id/answer` | manager | Takes `{answer}`. Corrects or restores a test, or settles a real item |
@@ -119,6 +120,22 @@ On a real item, the same `PUT` settles it, whatever its votes, and scores nobody
 among the `labeled`, with the status `settled`, that `label` and a null `confidence`. Its
 `best_guess` and `votes` still follow the votes. A page that's already out never changes.
 
+## Handing a project over
+
+```sh
+di="Authorization: Bearer $(sign_up di)"
+curl -s -H "$ann" -X PUT $project/manager/di
+curl -s -H "$di" $project/export
+```
+
+Di isn't asked, and is the manager at once. Ann gets 404 from then on, so **only Di can undo it.**
+The project keeps its id, terms, labelers and results, and a page that's out can still be answered.
+
+It's refused with 409 `too_many_projects` if the member already manages 100 others, and with 409
+`is_labeler` if they label for this one, since a manager sees the tests' answers. To promote a
+labeler, remove them first. Their votes still count. A former manager can be added as a labeler, but
+**may remember the tests,** and then their scores say little about their work.
+
 ## What a labeler can learn about the tests
 
 No text is marked as a test, and a page's order is random. But its size says something:
@@ -149,14 +166,23 @@ saved:
   withdrawn or restored, each vote on it moves from the old answer to the new one. So it's always
   the tally of their votes against the current answers, and settling an item scores nobody.
 - A labeler's count of real votes follows the real items of the pages that they answer.
-- A project's manager is whoever created it, and is never added as its labeler. Only they add texts,
-  tests and labelers, remove a labeler, change a test's answer, or settle or reopen an item.
+- A project has one manager: whoever created it, or was handed it by the one before. Only they add
+  texts, tests and labelers, remove a labeler, change a test's answer, or settle or reopen an item.
+- A manager is never added as their project's labeler, and a labeler is never made its manager
+  unless they've been removed.
+- A handover changes no text, item, vote, scorecard or page, and so no label.
 - Texts and terms never change. A real item never becomes a test, nor a test a real item.
 - Each new item has a text, and leaves no gap in its project's numbers.
 
 **Proved of every item and scorecard:**
 - No item has two votes from one labeler. The code that adds a vote checks that on every call.
 - A scorecard's numbers of tests and mistakes are the totals of its counts.
+
+**Proved of a handover:**
+- It's accepted exactly when the manager names themselves, or a member who doesn't label for the
+  project and has fewer than 100 others. That member is then the manager, and no other project
+  changes. Finding the member by their name is only tested.
+- It takes nobody past 100 projects.
 
 **Proved of the floor and the verdicts:**
 - A labeler who has finished the trial is below the floor exactly when their accuracy is, and nobody
@@ -202,8 +228,8 @@ are dealt, or how long a reply takes.
 - The arithmetic of weights and confidence, against exact arithmetic, with ties. With simulated
   labelers, labels called 95% sure are right at least that often.
 - The whole server, against a plain model of its pages, holds, scorecards and reports, while the
-  manager changes answers. That covers the list of tests, and that a request changes the item that
-  it names.
+  manager changes answers and the project changes hands. That covers the list of tests, and that a
+  request changes the item that it names.
 - That an upload is refused unless it agrees with an item's current answer.
 - That in what labelers are sent, a test is equally likely in each position, and tests keep coming
   to the end, both for a labeler who is given every item and in teams of up to 12.
@@ -218,10 +244,11 @@ are dealt, or how long a reply takes.
   without. That's timed for one labeler in a large project, and would miss a slight difference.
 - That only the exact join code makes an account, that guesses are limited, and that the code is in
   no reply, log or saved data. It's proved just that `POST /join` makes that check first.
-- That any name which can sign up can be added to a project.
+- That any name which can sign up can be added to a project, or handed one.
 - That no request without a body stores more than a short row or two.
 - That only the manager sees results, and that teams are kept apart.
-- That accepted answers, uploads and corrections survive crashes and disk faults, and that a team
-  can work at once, even while its tests are changed.
+- That accepted answers, uploads, corrections and handovers survive crashes and disk faults, and
+  that a team can work at once, even while its tests are changed.
+- That of two handovers at once just one is made, and that a repeat under the same key makes none.
 - That a change takes under a second in the largest project, with 200 labelers to rescore.
 - The limits on projects, labelers and items. The largest project is run through the built server.
