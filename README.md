@@ -165,7 +165,7 @@ saved:
   exactly their votes on that page's tests that aren't withdrawn. When a test is corrected,
   withdrawn or restored, each vote on it moves from the old answer to the new one. So it's always
   the tally of their votes against the current answers, and settling an item scores nobody.
-- A labeler's count of real votes follows the real items of the pages that they answer.
+- The count of a labeler's votes on real items, which is used to spread their tests, is exact.
 - A project has one manager: whoever created it, or was handed it by the one before. Only they add
   texts, tests and labelers, remove a labeler, change a test's answer, or settle or reopen an item.
 - A manager is never added as their project's labeler, and a labeler is never made its manager
@@ -187,28 +187,35 @@ saved:
 **Proved of the floor and the verdicts:**
 - A labeler who has finished the trial is below the floor exactly when their accuracy is, and nobody
   is while their accuracy is at it or above.
-- A labeler's votes are weighed exactly when they aren't below the floor. If they are below it, each
-  verdict is what it would be had they never voted.
-- A verdict counts no more votes than the limit, and is `labeled` exactly when its confidence
-  reaches the threshold. Working out that confidence, and the best guess, is only tested.
-- The list behind the export and the progress report has every real item, with its verdict and any
-  answer that settles it, and no test, withdrawn or not. Sorting it into `labeled` and `unresolved`,
-  and counting it, are only tested.
+- While a labeler is below the floor, each verdict is what it would be had they never voted.
+- An item's `votes` is the number of its voters who aren't below the floor, up to the vote limit.
+- Its verdict is `labeled` exactly when its confidence reaches `min_confidence`.
+- The export and the progress report start from every real item, and from no test, withdrawn or not.
 - A settled item is exported with the manager's answer as its label, and with no confidence. Any
-  other has a label only if its verdict is `labeled`.
+  other has a label only if its verdict is `labeled`, and that label is its best guess.
 
-**Proved of pages and answers:**
-- A settled item or a withdrawn test is never chosen for a page.
-- Any other real item is chosen only while it needs votes and nobody holds it, and someone who is
-  removed or below the floor holds nothing. One that's free and needs votes, and that the labeler
-  hasn't voted on, is left off only if the page is full. That the route then saves just those items,
-  and holds them for 15 minutes, is only tested.
-- A page is chosen with as many tests as are wanted, unless they'd be over half of it, or the
-  labeler has answered all of the others that are in use.
-- The function that says how many are wanted follows the schedule in NOTES.md for the trial and for
-  the first half of the tests, and the one for a share follows its formula. That the route uses them
-  with the right counts, and how the later tests are spread, are only tested.
-- Answers are accepted exactly when a labeler who may vote names their own page, and a category for
+**That the best guess and its confidence are right is only tested.** That includes taking the
+earliest votes, and weighing each by its own labeler's scorecard. It's also only tested that the
+export shows each item once, in the right list and with its own text, votes and confidence, and that
+the progress report's counts are right.
+
+**Proved of how a new page's items are chosen:**
+- A settled item or a withdrawn test is never chosen.
+- A real item is chosen only while it needs votes and nobody holds it. Someone who is removed or
+  below the floor holds nothing.
+- A free item that needs the labeler's vote is left off only if the page is full.
+- A labeler is due up to five tests a page during their trial, and then at most one. They're due one
+  on every page until they've answered half of the project's tests.
+- A page gets the tests that are due, unless they'd be over half of it, or the labeler has answered
+  all of the others that are in use.
+- A labeler's share of the work follows the formula in NOTES.md.
+
+It's only tested that these are given the right counts of tests, work and labelers, and how the
+later tests are spread. It's also only tested that the chosen items are the ones that the labeler
+gets, and that they're held for 15 minutes.
+
+**Proved of answers:**
+- They're accepted exactly when a labeler who may vote names their own page, and a category for
   each of its items. Each is saved as their vote on the item in that position. That a page's texts
   are shown in the same order is only tested.
 
@@ -217,16 +224,17 @@ saved:
   whether they were already below the floor.
 - The reply to a request for a page depends on the items and on their scores only through which
   texts were dealt, how many tests the project has, and whether they're below the floor.
-- Given the same texts and the same seed, a page's order is the same whichever of them are tests.
+- A page's order takes no account of which texts are tests. That it's random, and so doesn't give
+  away the order of the upload, is only tested.
 
-So neither reply says which text was corrected, withdrawn or settled. Those three stop at
-`give_page` and `take_answers`. They don't cover the handlers around them, the first look for work
-that answers 204, or the other routes, which are tested in two worlds. Nor do they cover which texts
-are dealt, or how long a reply takes.
+So neither reply marks a text as a test, or as corrected, withdrawn or settled. These proofs don't
+cover **which texts are dealt, or how long a reply takes.** They're about `give_page` and
+`take_answers`, so the code around those, the 204 for no work and the other routes are only tested.
 
 **Only tested:**
 - The arithmetic of weights and confidence, against exact arithmetic, with ties. With simulated
-  labelers, labels called 95% sure are right at least that often.
+  labelers who have each answered 60 tests, labels called 95% sure are right at least that often.
+  With 20 tests, a review found them right only 91% to 93% of the time (REVIEWS.md).
 - The whole server, against a plain model of its pages, holds, scorecards and reports, while the
   manager changes answers and the project changes hands. That covers the list of tests, and that a
   request changes the item that it names.
@@ -242,6 +250,7 @@ are dealt, or how long a reply takes.
   and that the sample behind a share is the same whatever it finds.
 - That the built server deals a page, and saves its answers, about as quickly with a test as
   without. That's timed for one labeler in a large project, and would miss a slight difference.
+  In a team of 200, a review found that answers do take longer to save with a test (REVIEWS.md).
 - That only the exact join code makes an account, that guesses are limited, and that the code is in
   no reply, log or saved data. It's proved just that `POST /join` makes that check first.
 - That any name which can sign up can be added to a project, or handed one.
