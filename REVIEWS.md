@@ -62,3 +62,63 @@ are the defaults, with two categories, unless it says otherwise.
   emptied or removed, each of which is refused at startup.
 - A hold that ran out in real time across a restart, and the late answer that followed.
 - An export that began before a handover. It's sent to its end, without the new manager's change.
+
+## 2027-01-07, a second look, of de86767
+
+I looked where the review above didn't, and found no new bug. The code hasn't changed since, so its
+bug and its eight questions still stand. I didn't time that bug again.
+
+### For the owner to decide
+These too follow the rules as they're written, and could hurt a user. The terms are the defaults,
+with two categories.
+1. **Using the same tests in a second project gives them away.** Two projects have the same 40
+   tests, and 1,000 real items each, all different. In the second, a labeler answers rightly the
+   texts that they saw in the first, and says ham to the rest. They stay `trusted`, with 40 out of
+   40. All 1,000 are labeled on their one vote, and 500 are wrong, at 99.6. README.md doesn't warn of
+   this. It does warn of labelers who compare texts, and that works as well: of 2,000 items and 40
+   tests, the 39 texts that two accurate labelers both saw were all tests.
+2. **A later upload goes unchecked, and no report says so.** A labeler does 40 tests and 1,000 items
+   rightly. Then 1,000 more items are uploaded, and they say ham to all. They meet no test and stay
+   `trusted`, and 500 labels are wrong, at 99.6. README.md asks for new tests, but the progress report
+   still says `tests: 40`. Should it say when they're used up?
+3. **Texts that fool everyone get confident wrong labels.** Five labelers do 2,000 items, with 200
+   tests. One text in ten, tests included, fools each of them 90% of the time, and they err on 2% of
+   the rest. In three runs, 9% to 10% of the labels were wrong, at 95.2 to 99.9, and only 4 to 27
+   items were left unresolved.
+4. **A rare category's labels are far less sure than they say.** Five labelers who are 90% accurate
+   do 4,000 items, of which 5% are spam, with 400 balanced tests. In three runs, 19% to 24% of the
+   spam labels were wrong, though their mean confidence was over 98. README.md names the assumptions
+   behind this and the last, but not what they cost.
+5. **Anyone can flood a member's list of projects, and a labeler can't leave one.** With no join
+   code, 500 accounts each made 100 projects and added Vi to them, in under a minute. Her
+   `GET /projects` was then 33 MB, and removing herself is 404. One account can add 65 KB.
+6. **A password can't be changed or reset.** A logout ends only its own session, and another still
+   worked, also after a restart. So someone who once knew a manager's password can't be shut out,
+   short of handing each project to a new account. A manager who forgets theirs, or leaves without
+   a handover, strands their projects.
+7. **Full memory can't be freed, and `/healthz` doesn't show it.** This goes on from item 7 above.
+   With `STET_MEMORY=1G`, one account filled it with 330 MB of texts. Uploads and other teams' new
+   pages then got 507, and nothing can be deleted. `/healthz` stayed 200, as it did with a full disk.
+   Logins, exports, corrections and the answer to a page that was out still worked, and a restart
+   lost nothing.
+
+### What else I tried, on the built server
+- Misspelt, doubled and null fields, a byte order mark, bad UTF-8, lone surrogates, NULs, gzip and
+  other content types. One key reused with another name, method or body, and a repeat after logout.
+- Timing an answer that's refused, over and over, to find a page's tests before voting, in a team of
+  200. The waits showed nothing.
+- Races: adding a labeler against a handover, 400 times, and overlapping requests at the limits on
+  projects, labelers and items. One labeler in six tabs. About 26,000 reports read while a test's
+  answer was flipped, each of which showed one state or the other.
+- A 42 MB export read slowly for 105 s while 2,000 pages were answered, and 80 stalled ones. A logout
+  or a stop during an export resets the connection, so a part doesn't pass for the whole.
+- The reports for 50 long categories, 200 labelers and 20,000 items. Each took 0.3 s or less, though
+  the list of labelers is over 25 MB.
+- Data from the builds at 80b150a, a80b7b3 and fb70318, with pages out and 11 kills during each
+  upgrade. It all came through. Going back to either of the two oldest is refused, and loses nothing.
+- A full disk, by a limit on file size, and 12 kills while a 100 MB log was being rewritten. Every
+  accepted write was kept, and no refused one.
+- A good labeler who stops reading while tests remain. After five such pages 25 labels were wrong,
+  at 97.3, and within ten they were reopened.
+
+I didn't try moving the clock, a proxy in front, or backups.
