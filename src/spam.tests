@@ -28,6 +28,13 @@ pub fn Team.new(vote_limit: Int = 5) -> Team {
   team
 }
 
+// Bo called the tests spam and the rest ham. He's trusted, so there's no work left for Cy.
+pub fn Team.with_cheat() -> Team {
+  team = Team.before_work()
+  expect work_once(team.bo, team.path, text => if text < "text 05" { "ham" } else { "spam" }).size == 10
+  team
+}
+
 pub fn texts(numbers: [Int]) -> List<Text> { numbers.map(number => "text {number.zero_pad(2)}") }
 
 pub fn as_bo(text: Str) -> Text {
@@ -51,6 +58,12 @@ pub fn Team.set_answer(self, number: Int, answer: Str) {
 pub fn Team.delete_answer(self, number: Int) {
   expect @ann.delete(@answer_path(number)).status() == 204
 }
+
+pub fn Team.votes_path(self, name: Str) -> Text { "{@path}/labelers/{name}/votes" }
+
+pub fn Team.disqualify(self, name: Str) { expect @ann.delete(@votes_path(name)).status() == 204 }
+
+pub fn Team.reinstate(self, name: Str) { expect @ann.put(@votes_path(name), "").status() == 204 }
 
 // One for each labeler, as in "bo trusted 1/5", which is one mistake in five tests.
 pub fn Team.standings(self) -> List<Text> {
