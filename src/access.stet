@@ -58,6 +58,7 @@ pub fn as_labeler(state: State, user_id: Str, id: Str) -> Labeling {
     == (state.projects.row(id) is some(project)
       and state.labelers.row((id, user_id)) is some(labeler)
       and labeler.is_active
+      and not labeler.is_disqualified
       and not labeler.card.is_below_floor(project.terms))
   claim if succeeds {
     result.id == id

@@ -17,7 +17,12 @@ const test_count = 9
 data Said { who: Int, text: Text, label: Text }
 
 // A text has no answer if it's a withdrawn test, or a real item that isn't settled.
-data History { votes: List<Said> = [], answers: Map<Text, Text> }
+data History {
+  votes: List<Said> = [],
+  answers: Map<Text, Text>,
+  disqualified: Set<Int> = Set(),
+  removed: Set<Int> = Set(),
+}
 
 fn History.answer(self, text: Str) -> Text? { @answers.get(text) }
 
@@ -28,10 +33,17 @@ fn tests_of(history: History, who: Int) -> List<Said> {
 }
 
 fn is_dropped(history: History, who: Int) -> Bool {
+  if history.disqualified.has(who) { return true }
   tests = tests_of(history, who)
   to_come = max(4 - tests.size, 0)
   right = tests.count(said => said.label == history.answer(said.text))
   F64(right + to_come) / F64(tests.size + to_come) < 0.6
+}
+
+fn is_at_work(history: History, who: Int) -> Bool {
+  history.votes.any(said => said.who == who)
+    and not history.removed.has(who)
+    and not is_dropped(history, who)
 }
 
 fn chance(history: History, vote: Said, category: Str) -> F64 {
@@ -110,13 +122,15 @@ fn expect_export(history: History, export: Export) {
 }
 
 data Confusion { answer: Text, said: Text, times: Int }
-data Scores { standing: Text, tests: Int, mistakes: Int, confusions: List<Confusion> }
+data Scores { active: Bool, standing: Text, tests: Int, mistakes: Int, confusions: List<Confusion> }
 data Labelers is Json { labelers: List<Scores> }
 
 fn expect_scores(history: History, who: Int, scores: Scores) {
   tests = tests_of(history, who)
   wrong = tests.filter(said => said.label != history.answer(said.text))
-  standing = if is_dropped(history, who) {
+  standing = if history.disqualified.has(who) {
+    "disqualified"
+  } else if is_dropped(history, who) {
     "below_floor"
   } else if tests.size < 4 {
     "on_trial"
@@ -124,6 +138,7 @@ fn expect_scores(history: History, who: Int, scores: Scores) {
     "trusted"
   }
 
+  expect scores.active == not history.removed.has(who)
   expect scores.standing == standing
     and scores.tests == tests.size
     and scores.mistakes == wrong.size
@@ -167,6 +182,8 @@ fn expect_reports(history: History, ann: scenarios.TestClient, project: Str) {
   }
 }
 
+const labeler_names: List<Text> = ["bo", "cy", "di"]
+
 type Who = Int where 0 <= it < 3
 type Manner = careful | calls_foxes_dogs | careless
 type ItemId = Int where 0 <= it < item_count + test_count
@@ -178,6 +195,10 @@ type Step =
   | work(Who, Manner)
   | change(ItemId, Animal?)
   | hand_over(from: Member, to: Member)
+  | add(Who)
+  | remove(Who)
+  | disqualify(Who)
+  | reinstate(Who)
   | let_holds_end
   | restart
 
@@ -200,7 +221,10 @@ fn Model.may_be_given(self, who: Int, text: Str) -> Bool {
   if @history.votes.any(said => said.who == who and said.text == text) { return false }
   if is_test(text) { return @history.answers.has(text) }
   is_held = @pages.any((holder, page) => {
-    @holders.has(holder) and not is_dropped(@history, holder) and page.texts.has(text)
+    @holders.has(holder)
+      and not @history.removed.has(holder)
+      and not is_dropped(@history, holder)
+      and page.texts.has(text)
   })
 
   not is_held and status(@history, text) == "needs_votes"
@@ -214,14 +238,13 @@ fn test_texts() -> List<Text> {
   List.filled_by(test_count, i => "{categories[i % 3]} {i} test of ann")
 }
 
-// Nobody is removed in these runs.
 fn Model.share(self, who: Int) -> Int {
   open = real_texts().count(text => {
     status(@history, text) == "needs_votes"
       and not @history.votes.any(said => said.who == who and said.text == text)
   })
 
-  at_work = Set.of(@history.votes.map(said => said.who)).count(one => not is_dropped(@history, one))
+  at_work = [0, 1, 2].count(one => is_at_work(@history, one))
   min((2 * open).ceil_div(at_work), open)
 }
 
@@ -238,6 +261,11 @@ fn Model.tests_due(self, who: Int, on_offer: Int) -> (Int, Int) {
 }
 
 fn Model.ask(edit self, who: Int, labeler: scenarios.TestClient, project: Str) -> Given? {
+  if @history.removed.has(who) {
+    expect labeler.post("{project}/pages", "").status() == 404
+    return none
+  }
+
   if is_dropped(@history, who) {
     expect labeler.post("{project}/pages", "").status() == 403
     return none
@@ -276,7 +304,17 @@ fn Model.change(edit self, id: ItemId, animal: Animal?, ann: scenarios.TestClien
   }
 }
 
-// Bo is the only Member who is a labeler. Nothing else in the model depends on who manages.
+fn Model.add(edit self, who: Who, manager: scenarios.TestClient, project: Str) {
+  reply = manager.put("{project}/labelers/{labeler_names[who]}", "")
+  if labeler_names[who] == @manager.name {
+    expect reply.text_at("error") == "is_manager"
+  } else {
+    expect reply.status() == 204
+    _ = @history.removed.swap_remove(who)
+  }
+}
+
+// Bo is the only Member who is a labeler.
 fn Model.hand_over(
   edit self,
   from: Member,
@@ -284,7 +322,8 @@ fn Model.hand_over(
   caller: scenarios.TestClient,
   project: Str,
 ) {
-  status = if from != @manager { 404 } else if to is :bo { 409 } else { 204 }
+  is_labeler = to is :bo and not @history.removed.has(0)
+  status = if from != @manager { 404 } else if is_labeler { 409 } else { 204 }
   expect caller.put("{project}/manager/{to.name}", "").status() == status
   if status == 204 { @manager = to }
   expect caller.get(project).status() == if from == @manager { 200 } else { 404 }
@@ -295,13 +334,14 @@ fn expect_agreement(steps: [Step]) {
     ann = sign_up("ann")
     project = new_project(ann, terms)
     upload(ann, project, items: item_count, tests: test_count)
-    team = ["bo", "cy", "di"].map(name => hire(ann, project, name))
+    team = labeler_names.map(name => hire(ann, project, name))
     members = Map.of([ann, team[0], sign_up("ed"), sign_up("flo")], one => (copy one.name, one))
     var model = Model {
       history: History { answers: Map.of(test_texts(), text => (text, truth(text))) },
     }
 
     for step in steps {
+      manager = members[model.manager.name]
       match step {
         :ask(who) => _ = model.ask(who, team[who], project)
         :work(who, manner) => {
@@ -315,8 +355,21 @@ fn expect_agreement(steps: [Step]) {
 
           _ = model.pages.swap_remove(who)
         }
-        :change(id, animal) => model.change(id, animal, members[model.manager.name], project)
+        :change(id, animal) => model.change(id, animal, manager, project)
         :hand_over(from, to) => model.hand_over(from, to, members[from.name], project)
+        :add(who) => model.add(who, manager, project)
+        :remove(who) => {
+          expect manager.delete("{project}/labelers/{labeler_names[who]}").status() == 204
+          model.history.removed.add(who)
+        }
+        :disqualify(who) => {
+          expect manager.delete("{project}/labelers/{labeler_names[who]}/votes").status() == 204
+          model.history.disqualified.add(who)
+        }
+        :reinstate(who) => {
+          expect manager.put("{project}/labelers/{labeler_names[who]}/votes", "").status() == 204
+          _ = model.history.disqualified.swap_remove(who)
+        }
         :let_holds_end => {
           wait(15m)
           model.holders = Set()
@@ -385,6 +438,26 @@ test "long runs in which the project keeps changing hands agree with a plain mod
       3 => :work(who, :calls_foxes_dogs)
       4 => :change(rng.below(item_count + test_count), Animal.all[rng.below(3)])
       else => :hand_over(Member.all[rng.below(4)], Member.all[rng.below(4)])
+    }
+  }))
+}
+
+test "long runs in which labelers are disqualified, removed and brought back agree with a plain model"
+    with scenarios {
+  set_time_limit(120s)
+  var rng = random.new(each(0..20))
+  expect_agreement(List.filled_by(60, _ => {
+    who = rng.below(3)
+    match rng.below(20) {
+      0..=2 => Step.ask(who)
+      3..=5 => :work(who, :careful)
+      6 => :work(who, :calls_foxes_dogs)
+      7..=8 => :disqualify(who)
+      9..=11 => :reinstate(who)
+      12 => :remove(who)
+      13..=14 => :add(who)
+      15..=16 => :change(item_count + rng.below(test_count), Animal.all.get(rng.below(4)))
+      else => :hand_over(Member.all[rng.below(2)], Member.all[rng.below(2)])
     }
   }))
 }

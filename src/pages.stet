@@ -253,6 +253,7 @@ spec fn is_on_hold(state: State, project_id: Str, terms: Terms, number: Int, now
   any member: Text {
     state.labelers.row((project_id, member)) is some(labeler)
       and labeler.is_active
+      and not labeler.is_disqualified
       and not labeler.card.is_below_floor(terms)
       and labeler.page is some(page)
       and now < page.held_until
@@ -272,6 +273,7 @@ fn held_items(state: State, project_id: Str, terms: Terms, now: Moment) -> Set<I
       if state.labelers.row((project_id, member)) is some(labeler)
           and not _rest.rows_left().has((project_id, member))
           and labeler.is_active
+          and not labeler.is_disqualified
           and not labeler.card.is_below_floor(terms)
           and labeler.page is some(page)
           and now < page.held_until {

@@ -34,6 +34,7 @@ pub data Labeler {
   is_active: Bool = true,
   page: Page? = none,
   real_votes: Size = 0,
+  is_disqualified: Bool = false,
 }
 
 pub data LabelerIndexes { active_member: store.Index<Text> }
@@ -88,6 +89,7 @@ pub fn State.panel(self, project_id: Str, project: Project) -> Panel {
   claim every member: Text {
     result.has(member)
       == (@labelers.row((project_id, member)) is some(labeler)
+        and not labeler.is_disqualified
         and not labeler.card.is_below_floor(project.terms))
   }
 
@@ -111,6 +113,7 @@ pub fn State.may_vote(self, user_id: Str, project_id: Str) -> Bool {
   @projects.get(project_id) is some(project)
     and @labelers.get((project_id, user_id)) is some(labeler)
     and labeler.is_active
+    and not labeler.is_disqualified
     and not labeler.card.is_below_floor(project.terms)
 }
 
