@@ -13,8 +13,8 @@
 2. Nothing that the service sends marks a text as a test, and no position on a page is likelier to
    hold one. A page's size can say how many it has, so a text that comes alone is a real item.
    Neither the wait for a page, nor the wait for its answers to be saved, says whether it has one.
-3. While a labeler is below the accuracy floor, none of their votes counts toward any label, and the
-   items that needed those votes are offered again.
+3. While a labeler is below the accuracy floor or disqualified, none of their votes counts toward any
+   label, and the items that needed those votes are offered again. Undoing it loses nothing.
 4. A real item gets a label only when its weighted votes are convincing, or its manager settles it.
    Every other one is exported as unresolved.
 5. A real item is handed out until it's convincing, settled or at the vote limit, and no longer.
@@ -41,9 +41,10 @@
   An account that already has such a name can log in and manage, but can't be added as a labeler or
   be handed a project, even one that it gave away.
 - A handover is checked for its caller, the name, that member's 100 projects, and last whether they
-  label for this one. A labeler who is below the floor is still a labeler.
+  label for this one. A labeler who is below the floor or disqualified is still a labeler.
 - A removed labeler can be made the manager. Their votes still count, and they stay in the list of
-  labelers, but they can't be added again while they manage it.
+  labelers, but they can't be added again while they manage it. If they were disqualified, they stay
+  so until they undo it, as any manager can.
 - An export or a list of tests that began before a handover is still sent to its end.
 - An upload is saved whole or not at all, and so is a change to an answer with its rescoring.
 - Equal texts are one item, so a text that the project already has, byte for byte, keeps its id. A
@@ -82,6 +83,8 @@
 - A labeler who is below the floor gets 403 `below_floor`. Their votes don't use up the vote limit,
   and their page keeps nothing from others. If they come back it's still their page, and it holds
   its items for whatever is left of its 15 minutes.
+- All that's said here of being below the floor goes for being disqualified too. A labeler is sent
+  the same refusal for both.
 - A removed labeler's votes still count, and they still take up one of the project's 200 places. If
   they're added again, they have the same scorecard.
 - An item stays `needs_votes` if every labeler has already voted on it, until another is added.

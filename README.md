@@ -57,6 +57,7 @@ If it's set but empty, the server doesn't start.
 | `PUT /projects/:id/items/:item_id/answer` | manager | Takes `{answer}`. Corrects or restores a test, or settles a real item |
 | `DELETE /projects/:id/items/:item_id/answer` | manager | Withdraws a test, or hands a settled item back to its votes |
 | `PUT`, `DELETE /projects/:id/labelers/:name` | manager | Adds or removes a labeler |
+| `DELETE`, `PUT /projects/:id/labelers/:name/votes` | manager | Disqualifies a labeler, or undoes that |
 | `GET /projects/:id/labelers` | manager | Each one's standing, tests, mistakes and confusions |
 | `GET /projects/:id` | manager | The terms, and how many texts are `tests`, are `withdrawn` or have each status |
 | `GET /projects/:id/export` | manager | The `labeled` and `unresolved` items, without the tests |
@@ -95,7 +96,7 @@ is a if S is T, and otherwise (1 − a) / (k − 1).
 An item's votes are combined by Bayes' rule, and its `confidence` is the percentage chance of the
 likeliest category. It's `labeled` if that reaches `min_confidence`. Otherwise it's unresolved, as
 `needs_votes` while it's still on offer, and then as `at_vote_limit`. Verdicts are worked out afresh
-for each request, so they never rest on a labeler who is now below the floor.
+for each request, so they never rest on a labeler who is now below the floor or disqualified.
 
 The confidence is an estimate. It assumes that categories are equally common, that labelers err
 independently, and that the tests are like the real texts.
@@ -120,6 +121,21 @@ On a real item, the same `PUT` settles it, whatever its votes, and scores nobody
 among the `labeled`, with the status `settled`, that `label` and a null `confidence`. Its
 `best_guess` and `votes` still follow the votes. A page that's already out never changes.
 
+## Disqualifying a labeler
+
+Removing a labeler stops their work, but their votes still count. To throw those out, as for someone
+who passes the tests and guesses the rest, disqualify them. `PUT` undoes it:
+
+```sh
+curl -s -H "$ann" -X DELETE $project/labelers/bo/votes
+curl -s -H "$ann" -X PUT $project/labelers/bo/votes
+```
+
+Their `standing` is then `disqualified`, and in every other way they're treated as below the floor:
+their items are decided again, and they get 403 `below_floor`. Their votes and their page are kept,
+and their scorecard still follows the tests' answers. It works on a removed labeler too, and
+removing them, adding them again or handing the project over doesn't undo it.
+
 ## Handing a project over
 
 ```sh
@@ -133,7 +149,7 @@ The project keeps its id, terms, labelers and results, and a page that's out can
 
 It's refused with 409 `too_many_projects` if the member already manages 100 others, and with 409
 `is_labeler` if they label for this one, since a manager sees the tests' answers. To promote a
-labeler, remove them first. Their votes still count. A former manager can be added as a labeler, but
+labeler, remove them first. That leaves their votes as they are. A former manager can be added as a labeler, but
 **may remember the tests,** and then their scores say little about their work.
 
 ## What a labeler can learn about the tests
@@ -147,9 +163,10 @@ No text is marked as a test, and a page's order is random. But its size says som
 
 Except on a page of one, that doesn't say which text is which. Two refusals say something too:
 `not_ready` that the project has too few tests, and `below_floor` that the labeler got a test wrong
-on their last page, or that the manager has changed one that they met. If either starts or stops
-between pages, a labeler can guess that a test was changed, but isn't told which. Tests that read
-differently can also be spotted, and so can those that labelers compare with each other.
+on their last page, or that the manager has changed one that they met or has disqualified them. If
+either starts or stops between pages, a labeler can guess that a test was changed, but isn't told
+which. Tests that read differently can also be spotted, and so can those that labelers compare with
+each other.
 
 ## What's proved, and what's tested
 
@@ -158,7 +175,7 @@ The proofs are about calls that return, and take the store's and the libraries' 
 **Proved of every change to the stored data,** whichever route makes it, and also checked as each is
 saved:
 - A vote is never changed or removed. It's added only by its own labeler, for an item on their page,
-  while they're in the project and not below the floor.
+  while they're in the project, and neither below the floor nor disqualified.
 - A new page has nothing twice, and nothing that its labeler has voted on. It stays theirs until
   they've voted on all of it.
 - A scorecard starts blank, and changes in only two ways. When its labeler answers a page, it gains
@@ -168,6 +185,8 @@ saved:
 - The count of a labeler's votes on real items, which is used to spread their tests, is exact.
 - A project has one manager: whoever created it, or was handed it by the one before. Only they add
   texts, tests and labelers, remove a labeler, change a test's answer, or settle or reopen an item.
+- Only the manager disqualifies a labeler or undoes that, and it changes none of their votes, nor
+  their scorecard, their page or whether they're removed.
 - A manager is never added as their project's labeler, and a labeler is never made its manager
   unless they've been removed.
 - A handover changes no text, item, vote, scorecard or page, and so no label.
@@ -187,8 +206,9 @@ saved:
 **Proved of the floor and the verdicts:**
 - A labeler who has finished the trial is below the floor exactly when their accuracy is, and nobody
   is while their accuracy is at it or above.
-- While a labeler is below the floor, each verdict is what it would be had they never voted.
-- An item's `votes` is the number of its voters who aren't below the floor, up to the vote limit.
+- While a labeler is below the floor or disqualified, each verdict is what it would be had they never
+  voted.
+- An item's `votes` is the number of its voters who are neither, up to the vote limit.
 - Its verdict is `labeled` exactly when its confidence reaches `min_confidence`.
 - The export and the progress report start from every real item, and from no test, withdrawn or not.
 - A settled item is exported with the manager's answer as its label, and with no confidence. Any
@@ -201,8 +221,8 @@ the progress report's counts are right.
 
 **Proved of how a new page's items are chosen:**
 - A settled item or a withdrawn test is never chosen.
-- A real item is chosen only while it needs votes and nobody holds it. Someone who is removed or
-  below the floor holds nothing.
+- A real item is chosen only while it needs votes and nobody holds it. Someone who is removed,
+  disqualified or below the floor holds nothing.
 - A free item that needs the labeler's vote is left off only if the page is full.
 - A labeler is due up to five tests a page during their trial, and then at most one. They're due one
   on every page until they've answered half of the project's tests.
@@ -221,9 +241,9 @@ gets, and that they're held for 15 minutes.
 
 **Proved of what a labeler is sent,** refusals included (src/secrecy.stet):
 - The reply to their answers doesn't depend on the items at all. Of their scores, it shows only
-  whether they were already below the floor.
+  whether they were already below the floor or disqualified, and not which.
 - The reply to a request for a page depends on the items and on their scores only through which
-  texts were dealt, how many tests the project has, and whether they're below the floor.
+  texts were dealt, how many tests the project has, and whether they may still vote.
 - A page's order takes no account of which texts are tests. That it's random, and so doesn't give
   away the order of the upload, is only tested.
 
@@ -236,8 +256,8 @@ cover **which texts are dealt, or how long a reply takes.** They're about `give_
   labelers who have each answered 60 tests, labels called 95% sure are right at least that often.
   With 20 tests, a review found them right only 91% to 93% of the time (REVIEWS.md).
 - The whole server, against a plain model of its pages, holds, scorecards and reports, while the
-  manager changes answers and the project changes hands. That covers the list of tests, and that a
-  request changes the item that it names.
+  manager changes answers, labelers are removed or disqualified, and the project changes hands. That
+  covers the list of tests, and that a request changes just the item or the labeler that it names.
 - That an upload is refused unless it agrees with an item's current answer.
 - That in what labelers are sent, a test is equally likely in each position, and tests keep coming
   to the end, both for a labeler who is given every item and in teams of up to 12.

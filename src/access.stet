@@ -70,7 +70,7 @@ pub fn as_labeler(state: State, user_id: Str, id: Str) -> Labeling {
   project = error.found(state.projects.get(id))
   labeler = error.found(state.labelers.get((id, user_id)))
   if not labeler.is_active { fail error.not_found() }
-  if labeler.card.is_below_floor(project.terms) {
+  if labeler.is_dropped(project.terms) {
     fail error.forbidden("your accuracy is below this project's floor", code: "below_floor")
   }
 

@@ -1,4 +1,5 @@
 // Tests of a manager throwing out a labeler's votes, and bringing them back.
+import tasks
 import server/scenarios { Reply, kill, start }
 import ./clients { answer, sign_up, take_page, with_server, work_once }
 import ./spam { Team, texts }
@@ -105,5 +106,25 @@ test "a page holds nothing while its labeler is disqualified, but is still their
     team.reinstate("bo")
     expect take_page(bo, path) == of_bo
     expect answer(bo, path, of_bo, _ => "ham").status() == 204
+  })
+}
+
+test "answers that race with it are saved or refused whole, and count only once it's undone" {
+  with_server(() => {
+    team = Team.before_work()
+    page = take_page(team.bo, team.path) else panic("there's work")
+    statuses = simulate(only: [], () => tasks.map_index(2, i => match i {
+      0 => answer(team.bo, team.path, page, _ => "spam").status()
+      else => team.ann.delete(team.votes_path("bo")).status()
+    }))
+
+    was_saved = team.standings()[0] == "bo disqualified 0/5"
+    expect statuses == [if was_saved { 204 } else { 403 }, 204]
+    for item in 0..5 { expect team.exported(item) == "needs_votes null null null 0" }
+
+    team.reinstate("bo")
+    expect answer(team.bo, team.path, page, _ => "spam").status()
+      == if was_saved { 409 } else { 204 }
+    for item in 0..5 { expect team.exported(item) == "labeled spam spam 86.76 1" }
   })
 }

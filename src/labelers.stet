@@ -15,9 +15,11 @@ pub fn add_routes(edit router: http.Router<Text>) {
   router.read("GET /projects/:id/labelers", list)
   router.write("PUT /projects/:id/labelers/:name", add)
   router.write("DELETE /projects/:id/labelers/:name", remove)
+  router.write("DELETE /projects/:id/labelers/:name/votes", disqualify)
+  router.write("PUT /projects/:id/labelers/:name/votes", reinstate)
 }
 
-// Someone who is added again keeps their scorecard, so that's no way back from below the floor.
+// Someone who is added again keeps their row, so that's no way back once they're dropped.
 fn add(caller: SignedIn<Text>, request: Request, id: Str, name: Str) -> Response {
   database.write(request, caller, (state, tx) => {
     managing = access.as_manager(state, tx.user_id, id)
@@ -41,18 +43,34 @@ fn add(caller: SignedIn<Text>, request: Request, id: Str, name: Str) -> Response
 }
 
 fn remove(caller: SignedIn<Text>, request: Request, id: Str, name: Str) -> Response {
+  change_labeler(caller, request, id, name, labeler => { labeler.is_active = false })
+}
+
+fn disqualify(caller: SignedIn<Text>, request: Request, id: Str, name: Str) -> Response {
+  change_labeler(caller, request, id, name, labeler => { labeler.is_disqualified = true })
+}
+
+fn reinstate(caller: SignedIn<Text>, request: Request, id: Str, name: Str) -> Response {
+  change_labeler(caller, request, id, name, labeler => { labeler.is_disqualified = false })
+}
+
+// This finds a labeler who was removed too.
+fn change_labeler(
+  caller: SignedIn<Text>,
+  request: Request,
+  id: Str,
+  name: Str,
+  change: pure fn(edit Labeler),
+) -> Response {
   database.write(request, caller, (state, tx) => {
     managing = access.as_manager(state, tx.user_id, id)
     member = error.found(tx.members.by_name(name))
-    was_found =
-      state.labelers.update((managing.id, member.id), labeler => { labeler.is_active = false })
-
-    if not was_found { fail error.not_found() }
+    if not state.labelers.update((managing.id, member.id), change) { fail error.not_found() }
     http.empty(204)
   })
 }
 
-type Standing = on_trial | trusted | below_floor
+type Standing = on_trial | trusted | below_floor | disqualified
 data Confusion { answer: Text, said: Text, times: Int }
 
 data LabelerView {
@@ -76,7 +94,9 @@ fn list(caller: SignedIn<Text>, request: Request, id: Str) -> LabelerList {
 
 fn view(project: Project, labeler: Labeler) -> LabelerView {
   card = labeler.card
-  standing: Standing = if card.is_below_floor(project.terms) {
+  standing: Standing = if labeler.is_disqualified {
+    :disqualified
+  } else if card.is_below_floor(project.terms) {
     :below_floor
   } else if card.is_on_trial(project.terms) {
     :on_trial

@@ -215,9 +215,7 @@ fn count_at_work(state: State, project_id: Str, terms: Terms) -> Size {
   var count: Size = 0
   for row in state.labelers.all().under(project_id) {
     labeler = row.value()
-    if labeler.real_votes > 0 and labeler.is_active and not labeler.card.is_below_floor(terms) {
-      count += 1
-    }
+    if labeler.real_votes > 0 and labeler.is_active and not labeler.is_dropped(terms) { count += 1 }
   }
 
   count
@@ -283,7 +281,7 @@ fn held_items(state: State, project_id: Str, terms: Terms, now: Moment) -> Set<I
 
     prove state.labelers.row((project_id, row.key().1)) == some(row.value())
     labeler = row.value()
-    if not labeler.is_active or labeler.card.is_below_floor(terms) { continue }
+    if not labeler.is_active or labeler.is_dropped(terms) { continue }
     if labeler.page is some(page) and now < page.held_until { held.extend(page.numbers) }
   }
 

@@ -190,6 +190,16 @@ test "the chance of a test follows a labeler's share of the items that need vote
   expect_one_test_in(one_in, late_in_a_project(removed, below_floor))
 }
 
+test "a disqualified labeler takes no share of the work" {
+  set_time_limit(120s)
+  var state = late_in_a_project(removed: 0, below_floor: 0)
+  for i in 0..5 {
+    expect state.labelers.update(("pets", "other{i}"), other => { other.is_disqualified = true })
+  }
+
+  expect_one_test_in(8, state)
+}
+
 fn add_changed_items(edit state: State, count: Size, is_known: Bool, answer: Category?) {
   from = state.items.count_under("pets")
   add_items(edit state, count, is_known, voter: none)

@@ -1,8 +1,8 @@
 // Proves what a labeler's two routes give away about the tests. Nothing calls this code.
 //
 // Each proof makes one request in two worlds. Their tables of items may differ in any way: in which
-// items are tests, in their answers and in their votes. So may the labeler's own scores. Refusals
-// are compared too.
+// items are tests, in their answers and in their votes. So may the labeler's own scores, and
+// whether they're disqualified. Refusals are compared too.
 import error
 import server/http { Response }
 import ./dealing
@@ -12,7 +12,7 @@ import ./state { State }
 
 type Outcome = replied(Response) | refused(error.Error)
 
-pub data Scores { card: Scorecard, real_votes: Size }
+pub data Scores { card: Scorecard, real_votes: Size, is_disqualified: Bool }
 
 // Makes `other` a copy of `one`, except for its items and this labeler's scores.
 fn copy_all_but_secrets(edit other: State, one: State, user_id: Str, id: Str, scores: Scores) {
@@ -22,6 +22,7 @@ fn copy_all_but_secrets(edit other: State, one: State, user_id: Str, id: Str, sc
   _ = other.labelers.update((id, user_id), labeler => {
     labeler.card = scores.card
     labeler.real_votes = scores.real_votes
+    labeler.is_disqualified = scores.is_disqualified
   })
 }
 
@@ -42,7 +43,7 @@ fn ask(edit state: State, user_id: Str, id: Str, fresh: Fresh) -> Outcome {
 }
 
 // The reply to a labeler's answers doesn't depend on the items at all. Of their scores, it shows
-// only whether they were already below the floor.
+// only whether they were already dropped, and not why.
 pub fn answering_reveals_nothing(
   edit one: State,
   edit other: State,
@@ -62,9 +63,9 @@ pub fn answering_reveals_nothing(
   proof_only(identical(in_one, in_other))
 }
 
-// If both worlds have as many tests, agree on whether the labeler is below the floor, and leave
-// them with a page of the same items or with none, the replies are the same. So a reply says which
-// texts were dealt, and nothing more about them or about earlier answers.
+// If both worlds have as many tests, agree on whether the labeler is dropped, and leave them with a
+// page of the same items or with none, the replies are the same. So a reply says which texts were
+// dealt, and nothing more about them or about earlier answers.
 pub fn a_page_marks_no_test(
   edit one: State,
   edit other: State,

@@ -31,7 +31,8 @@ pub fn Team.new(vote_limit: Int = 5) -> Team {
 // Bo called the tests spam and the rest ham. He's trusted, so there's no work left for Cy.
 pub fn Team.with_cheat() -> Team {
   team = Team.before_work()
-  expect work_once(team.bo, team.path, text => if text < "text 05" { "ham" } else { "spam" }).size == 10
+  expect work_once(team.bo, team.path, text => if text < "text 05" { "ham" } else { "spam" }).size
+    == 10
   team
 }
 

@@ -37,6 +37,11 @@ pub data Labeler {
   is_disqualified: Bool = false,
 }
 
+// Whether their votes are left out, and they're refused work. Being removed does only the second.
+pub fn Labeler.is_dropped(self, terms: Terms) -> Bool {
+  @is_disqualified or @card.is_below_floor(terms)
+}
+
 pub data LabelerIndexes { active_member: store.Index<Text> }
 
 pub LabelerIndexes is store.Indexes<(Text, Text), Labeler> {
@@ -98,12 +103,14 @@ pub fn State.panel(self, project_id: Str, project: Project) -> Panel {
   prove every (key, labeler) in rows { key.0 == project_id and @labelers.row(key) == some(labeler) }
   for at, (key, labeler) in rows {
     invariant every member, card in cards {
-      @labelers.row((project_id, member)) is some(row) and identical(row.card, card)
+      @labelers.row((project_id, member)) is some(row)
+        and not row.is_disqualified
+        and identical(row.card, card)
     }
 
-    invariant every i in 0..at { cards.has(rows[i].0.1) }
+    invariant every i in 0..at { rows[i].1.is_disqualified or cards.has(rows[i].0.1) }
 
-    cards[key.1] = labeler.card
+    if not labeler.is_disqualified { cards[key.1] = labeler.card }
   }
 
   Panel(project.terms, project.categories.size, cards)
@@ -121,7 +128,7 @@ fn State.is_manager(self, user_id: Str, project_id: Str) -> Bool {
   @projects.get(project_id) is some(project) and project.manager == user_id
 }
 
-// Someone who is below the floor still is one, since a correction can bring them back.
+// Someone who is dropped still is one, since the manager can bring them back.
 pub fn State.is_labeler(self, user_id: Str, project_id: Str) -> Bool {
   @labelers.get((project_id, user_id)) is some(labeler) and labeler.is_active
 }
@@ -238,6 +245,21 @@ pub State is saved_state.Stored {
     kept_manager_picks_labelers =
       tx.keeps_rule("only the manager adds or removes a labeler", manager_picks_labelers)
     proved require kept_manager_picks_labelers
+
+    // Other rules keep their votes. So undoing it loses nothing, and adding them can't undo it.
+    manager_disqualifies = labelers.all_changes(before.labelers, ((id, _), was, now) => {
+      some(labeler) = now else return true
+      some(old_labeler) = was else return not labeler.is_disqualified
+      labeler.is_disqualified == old_labeler.is_disqualified
+        or (before.is_manager(tx.user_id, id)
+          and labeler == Labeler { ..old_labeler, is_disqualified: labeler.is_disqualified })
+    })
+
+    kept_manager_disqualifies = tx.keeps_rule(
+      "only the manager disqualifies a labeler or undoes it, and nothing else of theirs changes",
+      manager_disqualifies,
+    )
+    proved require kept_manager_disqualifies
 
     // They know which items are tests. A removed labeler may become the manager, but stays removed.
     manager_is_not_added = labelers.all_changes(before.labelers, ((id, member), was, now) => {

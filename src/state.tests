@@ -144,6 +144,29 @@ test "only the manager adds or removes a labeler" {
   expect not is_allowed("bo", state => change_bo(edit state, bo => { bo.is_active = false }))
 }
 
+fn set_disqualified(edit state: State, to: Bool) {
+  change_bo(edit state, bo => { bo.is_disqualified = to })
+}
+
+test "only the manager disqualifies a labeler or undoes it, and nothing else of theirs changes" {
+  (rule, to) = ("only the manager disqualifies", each(true, false))
+  var before = example()
+  set_disqualified(edit before, not to)
+  expect broken_rule(before, "ann", state => set_disqualified(edit state, to)) is none
+  expect breaks_from(before, rule, each("bo", "cy"), state => set_disqualified(edit state, to))
+  expect breaks_from(before, rule, "ann", state => {
+    set_disqualified(edit state, to)
+    change_bo(edit state, bo => match each(0..3) {
+      0 => bo.is_active = false
+      1 => bo.page = none
+      else => bo.card.record(0, 1)
+    })
+  })
+
+  cy = Labeler { name: "cy", card: Scorecard(2), is_disqualified: true }
+  expect breaks(rule, "ann", state => state.labelers.insert(("p", "cy"), cy))
+}
+
 test "only a labeler's own answers change their scorecard" {
   rule = "only a labeler's own answers"
   expect is_allowed("bo", state => answer_with(edit state, score_fairly))
@@ -184,12 +207,12 @@ test "a vote is added only by its own labeler, and never changes" {
   })
 }
 
-test "someone who is removed or below the floor can't vote, or mend their scorecard" {
+test "someone who is removed, disqualified or below the floor can't vote, or mend their scorecard" {
   var stopped = example()
-  if each(true, false) {
-    change_bo(edit stopped, bo => { bo.is_active = false })
-  } else {
-    change_bo(edit stopped, bo => for _ in 0..4 { bo.card.record(0, 1) })
+  match each(0..3) {
+    0 => change_bo(edit stopped, bo => { bo.is_active = false })
+    1 => set_disqualified(edit stopped, true)
+    else => change_bo(edit stopped, bo => for _ in 0..4 { bo.card.record(0, 1) })
   }
 
   expect breaks_from(stopped, "a vote is added only", "bo", state => vote_as(edit state, "bo", 0))
