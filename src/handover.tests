@@ -194,6 +194,31 @@ test "a former manager can be added as a labeler, and then can't be handed the p
   })
 }
 
+test "a former manager can't be added as a labeler, but can manage it again or label for others" {
+  with_server(() => {
+    (team, di, ed) = (Team.with_cheat(), sign_up("di"), sign_up("ed"))
+    Team { path, ann, .. } = team
+    at_first = team.everything()
+    under_di = hand_to(team, di)
+    expect is_conflict(di.put("{path}/labelers/ann", ""), "was_manager")
+    expect under_di.everything() == at_first and ann.post("{path}/pages", "").status() == 404
+
+    under_ed = hand_to(under_di, ed)
+    kill()
+    start([])
+    for name in ["ann", "DI"] {
+      expect is_conflict(ed.put("{path}/labelers/{name}", ""), "was_manager")
+    }
+
+    expect ed.put("{new_project(ed)}/labelers/ann", "").status() == 204
+
+    _ = hand_to(under_ed, ann)
+    expect is_conflict(ann.put("{path}/labelers/ann", ""), "is_manager")
+    expect is_conflict(ann.put("{path}/labelers/ed", ""), "was_manager")
+    expect team.everything() == at_first
+  })
+}
+
 test "a repeat under the same key gets the first reply, and hands nothing over again" {
   with_server(() => {
     (team, di, ed) = (Team(), sign_up("di"), sign_up("ed"))
