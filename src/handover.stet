@@ -45,5 +45,6 @@ fn hand_over(edit state: State, managing: Managing, member: Str) {
     fail error.conflict("a manager can't be a labeler, so remove them first", code: "is_labeler")
   }
 
+  state.past_managers.put((managing.id, managing.project.manager), ())
   _ = state.projects.update(managing.id, project => { project.manager = member })
 }

@@ -215,6 +215,7 @@ data Model {
   pages: Map<Int, Given> = Map(),
   holders: Set<Int> = Set(),
   manager: Member = :ann,
+  past_managers: Set<Text> = Set(),
 }
 
 fn Model.may_be_given(self, who: Int, text: Str) -> Bool {
@@ -308,6 +309,8 @@ fn Model.add(edit self, who: Who, manager: scenarios.TestClient, project: Str) {
   reply = manager.put("{project}/labelers/{labeler_names[who]}", "")
   if labeler_names[who] == @manager.name {
     expect reply.text_at("error") == "is_manager"
+  } else if @past_managers.has(labeler_names[who]) {
+    expect reply.status() == 409 and reply.text_at("error") == "was_manager"
   } else {
     expect reply.status() == 204
     _ = @history.removed.swap_remove(who)
@@ -325,7 +328,11 @@ fn Model.hand_over(
   is_labeler = to is :bo and not @history.removed.has(0)
   status = if from != @manager { 404 } else if is_labeler { 409 } else { 204 }
   expect caller.put("{project}/manager/{to.name}", "").status() == status
-  if status == 204 { @manager = to }
+  if status == 204 {
+    @past_managers.add(from.name)
+    @manager = to
+  }
+
   expect caller.get(project).status() == if from == @manager { 200 } else { 404 }
 }
 
@@ -459,5 +466,18 @@ test "long runs in which labelers are disqualified, removed and brought back agr
       15..=16 => :change(item_count + rng.below(test_count), Animal.all.get(rng.below(4)))
       else => :hand_over(Member.all[rng.below(2)], Member.all[rng.below(2)])
     }
+  }))
+}
+
+test "long runs in which a labeler is promoted and hands the project on agree with a plain model"
+    with scenarios {
+  set_time_limit(120s)
+  var rng = random.new(each(0..10))
+  expect_agreement(List.filled_by(40, _ => match rng.below(12) {
+    0 => Step.work(0, :careful)
+    1..=2 => :remove(0)
+    3..=4 => :add(0)
+    5 => :restart
+    else => :hand_over(Member.all[rng.below(3)], Member.all[rng.below(3)])
   }))
 }

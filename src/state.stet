@@ -71,6 +71,9 @@ pub type State {
   // By project and member.
   pub labelers: store.Table<(Text, Text), Labeler, store.InMemory, LabelerIndexes> = store.Table(),
 
+  // By project and member: everyone who has handed it over, even if they have been handed it back.
+  pub past_managers: store.Table<(Text, Text), ()> = store.Table(),
+
   // Both by project and number. A project's items are numbered from 0, with no gaps.
   pub items: store.Table<(Text, Int), Item, store.InMemory, ItemIndexes> = store.Table(),
   pub texts: store.Table<(Text, Int), ItemText, store.InMemory, TextIndexes> = store.Table(),
@@ -201,7 +204,7 @@ pub State is saved_state.Stored {
 
   fn rules(before: State, after: State, edit tx: Tx) {
     // A new table won't compile until it's listed here.
-    State { projects, labelers, items, texts } = after
+    State { projects, labelers, past_managers, items, texts } = after
 
     // Votes refer to categories by position, and a lower floor would bring dropped votes back.
     projects_are_fixed = projects.all_changes(before.projects, (_, was, now) => {
@@ -238,6 +241,25 @@ pub State is saved_state.Stored {
       tx.keeps_rule("a handover changes no labeler, item or text", handover_is_alone)
     proved require kept_handover_is_alone
 
+    handovers_are_recorded = projects.all_changes(before.projects, (id, was, now) => {
+      (some(old_project), some(project)) = (was, now) else return true
+      project.manager == old_project.manager or past_managers.has((id, old_project.manager))
+    })
+
+    records_are_handovers = past_managers.all_changes(
+      before.past_managers,
+      ((id, member), _, now) => {
+        now is not none and before.is_manager(member, id) and not after.is_manager(member, id)
+      },
+    )
+
+    past_managers_are_exact = handovers_are_recorded and records_are_handovers
+    kept_past_managers_are_exact = tx.keeps_rule(
+      "the past managers are just those who have handed the project over",
+      past_managers_are_exact,
+    )
+    proved require kept_past_managers_are_exact
+
     manager_picks_labelers = labelers.all_changes(before.labelers, ((id, _), was, now) => {
       was?.is_active == now?.is_active or before.is_manager(tx.user_id, id)
     })
@@ -264,7 +286,7 @@ pub State is saved_state.Stored {
     // They know which items are tests. A removed labeler may become the manager, but stays removed.
     manager_is_not_added = labelers.all_changes(before.labelers, ((id, member), was, now) => {
       is_added = was is none or (was?.is_active == false and now?.is_active == true)
-      not is_added or not after.is_manager(member, id)
+      not is_added or not (after.is_manager(member, id) or past_managers.has((id, member)))
     })
 
     labeler_is_not_named = projects.all_changes(before.projects, (id, was, now) => {
@@ -274,7 +296,7 @@ pub State is saved_state.Stored {
 
     manager_is_no_labeler = manager_is_not_added and labeler_is_not_named
     kept_manager_is_no_labeler =
-      tx.keeps_rule("a manager can't be their own labeler", manager_is_no_labeler)
+      tx.keeps_rule("a manager can't be their own labeler, then or later", manager_is_no_labeler)
     proved require kept_manager_is_no_labeler
 
     // So someone who is below the floor can't work their way back.

@@ -102,8 +102,36 @@ test "a manager can't be their own labeler" {
   expect breaks("a manager can't", "ann", state => state.labelers.insert(("p", "ann"), ann))
 }
 
-fn hand_to(edit state: State, member: Str) {
+fn set_manager(edit state: State, member: Str) {
   expect state.projects.update("p", project => { project.manager = member })
+}
+
+fn hand_to(edit state: State, member: Str) {
+  manager = state.projects.get("p")?.manager else panic("there's a project")
+  state.past_managers.put(("p", manager), ())
+  set_manager(edit state, member)
+}
+
+test "the past managers are just those who have handed the project over" {
+  rule = "the past managers"
+  expect breaks(rule, "ann", state => set_manager(edit state, "cy"))
+  expect breaks(rule, "ann", state => state.past_managers.put(("p", each("ann", "bo")), ()))
+
+  var handed = example()
+  hand_to(edit handed, "cy")
+  expect breaks_from(handed, rule, "cy", state => state.past_managers.remove(("p", "ann")))
+}
+
+test "nobody who has handed a project over is added as its labeler" {
+  var before = example()
+  change_bo(edit before, bo => { bo.is_active = false })
+  for member in ["bo", "cy"] { hand_to(edit before, member) }
+
+  (rule, ann) = ("a manager can't", Labeler { name: "ann", card: Scorecard(2) })
+  expect breaks_from(before, rule, "cy", state => state.labelers.insert(("p", "ann"), ann))
+  expect breaks_from(before, rule, "cy", state => {
+    change_bo(edit state, bo => { bo.is_active = true })
+  })
 }
 
 test "only the manager hands a project over" {
