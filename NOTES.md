@@ -1,13 +1,5 @@
 # Notes
 
-## Open questions
-- **Should handing a project to one of its labelers remove them from the team?** The handover ticket
-  lets a manager name any member, but by rule 7 a manager is never a labeler. Removing them would
-  strand their page, and the team is to work on undisturbed. So for now that's 409 `is_labeler`, and
-  the manager has to remove them first.
-- **Should a former manager be kept from labeling?** They may remember the tests, and so score
-  better than they deserve. For now the new manager may add them, like any other member.
-
 ## What must always hold
 1. Nobody labels the same item twice.
 2. Nothing that the service sends marks a text as a test, and no position on a page is likelier to
@@ -29,22 +21,23 @@
 12. A real item never becomes a test, nor a test a real item.
 13. A project has exactly one manager at every moment, and only they can hand it over.
 14. A handover changes no item, vote, scorecard or label.
+15. Nobody who hands a project over is ever added as its labeler.
 
 ## Other rules
 - The join code is checked before the name and the password are judged, so without it a name that's
   taken gets `bad_code` too. A `code` that isn't text is a wrong one.
 - A client address may send 60 wrong or missing codes at once, and then one a minute. Past that its
   sign-ups get 429, even with the right code. A restart forgets the count.
-- A manager may add any member but themselves, without asking them. To anyone else, a project's
-  routes answer 404. Accounts, projects and items can't be deleted.
+- A manager may add any member who hasn't managed the project, without asking them. To anyone else,
+  a project's routes answer 404. Accounts, projects and items can't be deleted.
 - A name can't have an @ after its first character, as an email address does. That's 400 `bad_name`.
   An account that already has such a name can log in and manage, but can't be added as a labeler or
   be handed a project, even one that it gave away.
 - A handover is checked for its caller, the name, that member's 100 projects, and last whether they
   label for this one. A labeler who is below the floor or disqualified is still a labeler.
 - A removed labeler can be made the manager. Their votes still count, and they stay in the list of
-  labelers, but they can't be added again while they manage it. If they were disqualified, they stay
-  so until they undo it, as any manager can.
+  labelers, but they can never be added again. If they were disqualified, they stay so until they
+  undo it, as any manager can.
 - An export or a list of tests that began before a handover is still sent to its end.
 - An upload is saved whole or not at all, and so is a change to an answer with its rescoring.
 - Equal texts are one item, so a text that the project already has, byte for byte, keeps its id. A

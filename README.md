@@ -149,8 +149,13 @@ The project keeps its id, terms, labelers and results, and a page that's out can
 
 It's refused with 409 `too_many_projects` if the member already manages 100 others, and with 409
 `is_labeler` if they label for this one, since a manager sees the tests' answers. To promote a
-labeler, remove them first. That leaves their votes as they are. A former manager can be added as a labeler, but
-**may remember the tests,** and then their scores say little about their work.
+labeler, remove them first. That leaves their votes as they are.
+
+A former manager may remember the tests, so adding one as a labeler is 409 `was_manager`. They can
+still be handed the project back, and can label for others. **Handovers made before this rule
+weren't recorded,** so someone who gave a project away back then can still be added, or may be a
+labeler already. Nor can the service tell if they come back under another name. Disqualify them if
+you doubt their work.
 
 ## What a labeler can learn about the tests
 
@@ -187,8 +192,8 @@ saved:
   texts, tests and labelers, remove a labeler, change a test's answer, or settle or reopen an item.
 - Only the manager disqualifies a labeler or undoes that, and it changes none of their votes, nor
   their scorecard, their page or whether they're removed.
-- A manager is never added as their project's labeler, and a labeler is never made its manager
-  unless they've been removed.
+- A manager is never added as their project's labeler, even after they've handed it over. A labeler
+  is never made its manager unless they've been removed.
 - A handover changes no text, item, vote, scorecard or page, and so no label.
 - Texts and terms never change. A real item never becomes a test, nor a test a real item.
 - Each new item has a text, and leaves no gap in its project's numbers.

@@ -162,7 +162,7 @@ test "a labeler can't be made the manager, even if they're below the floor" {
   })
 }
 
-test "a removed labeler can be made the manager, and can't label until they've handed it on" {
+test "a removed labeler can be made the manager, and can't label even once they've handed it on" {
   with_server(() => {
     team = Team()
     Team { path, ann, cy, .. } = team
@@ -179,18 +179,9 @@ test "a removed labeler can be made the manager, and can't label until they've h
     expect listed(cy, "managing") == [path] and listed(cy, "labeling") == []
 
     _ = hand_to(under_cy, ann)
-    expect ann.put("{path}/labelers/cy", "").status() == 204
-    expect answer(cy, path, page, _ => "spam").status() == 204
-  })
-}
-
-test "a former manager can be added as a labeler, and then can't be handed the project back" {
-  with_server(() => {
-    (team, di) = (Team(), sign_up("di"))
-    _ = hand_to(team, di)
-    expect di.put("{team.path}/labelers/ann", "").status() == 204
-    expect listed(team.ann, "labeling") == [team.path] and not manages(team.ann, team.path)
-    expect is_conflict(name_manager(di, team.path, "ann"), "is_labeler")
+    expect is_conflict(ann.put("{path}/labelers/cy", ""), "was_manager")
+    expect answer(cy, path, page, _ => "spam").status() == 404
+    expect team.everything() == at_first
   })
 }
 

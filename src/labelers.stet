@@ -29,6 +29,13 @@ fn add(caller: SignedIn<Text>, request: Request, id: Str, name: Str) -> Response
     }
 
     key = (managing.id, member.id)
+    if state.past_managers.has(key) {
+      fail error.conflict(
+        "a former manager has seen the answers, so can't label",
+        code: "was_manager",
+      )
+    }
+
     if not state.labelers.update(key, labeler => { labeler.is_active = true }) {
       if state.labelers.count_under(managing.id) >= max_labelers_per_project {
         fail error.conflict("the project has too many labelers", code: "too_many_labelers")
