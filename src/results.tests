@@ -3,6 +3,7 @@ import ./clients {
   answer, hire, mistake, new_project, sign_up, take_page, truth, upload, with_server, work,
   work_once,
 }
+import ./spam { Team }
 
 with scenarios
 
@@ -117,5 +118,34 @@ test "a tie's best guess is the earlier category" {
       expect reply.text_at("unresolved.{i}.status") == "at_vote_limit"
       expect reply.text_at("unresolved.{i}.best_guess") == "cat"
     }
+  })
+}
+
+// Bo's `tests_left`, then Cy's, and the project's `out_of_tests`.
+fn tests_left(team: Team) -> (Int, Int, Int) {
+  listed = team.ann.get("{team.path}/labelers")
+  (
+    listed.int_at("labelers.0.tests_left"),
+    listed.int_at("labelers.1.tests_left"),
+    team.ann.get(team.path).int_at("out_of_tests"),
+  )
+}
+
+test "the reports say how many tests each labeler has left, and how many at work have none" {
+  with_server(() => {
+    team = Team.with_cheat()
+    expect tests_left(team) == (0, 5, 1)
+    expect team.upload([10], "spam").status() == 200
+    expect tests_left(team) == (1, 6, 0)
+    team.delete_answer(10)
+    expect tests_left(team) == (0, 5, 1)
+    team.delete_answer(5)
+    expect tests_left(team) == (0, 4, 1)
+    team.disqualify("bo")
+    expect tests_left(team) == (0, 4, 0)
+    team.reinstate("bo")
+    expect tests_left(team) == (0, 4, 1)
+    expect team.ann.delete("{team.path}/labelers/bo").status() == 204
+    expect tests_left(team) == (0, 4, 0)
   })
 }
