@@ -46,6 +46,13 @@ fn is_at_work(history: History, who: Int) -> Bool {
     and not is_dropped(history, who)
 }
 
+fn tests_left(history: History, who: Int) -> Int {
+  test_texts().count(text => {
+    history.answers.has(text)
+      and not history.votes.any(said => said.who == who and said.text == text)
+  })
+}
+
 fn chance(history: History, vote: Said, category: Str) -> F64 {
   tests = tests_of(history, vote.who)
   right = tests.count(said => said.label == history.answer(said.text))
@@ -122,7 +129,16 @@ fn expect_export(history: History, export: Export) {
 }
 
 data Confusion { answer: Text, said: Text, times: Int }
-data Scores { active: Bool, standing: Text, tests: Int, mistakes: Int, confusions: List<Confusion> }
+
+data Scores {
+  active: Bool,
+  standing: Text,
+  tests: Int,
+  mistakes: Int,
+  tests_left: Int,
+  confusions: List<Confusion>,
+}
+
 data Labelers is Json { labelers: List<Scores> }
 
 fn expect_scores(history: History, who: Int, scores: Scores) {
@@ -142,6 +158,7 @@ fn expect_scores(history: History, who: Int, scores: Scores) {
   expect scores.standing == standing
     and scores.tests == tests.size
     and scores.mistakes == wrong.size
+    and scores.tests_left == tests_left(history, who)
   expect scores.confusions.sum(confusion => confusion.times) == wrong.size
   for confusion in scores.confusions {
     expect confusion.times == wrong.count(
@@ -174,6 +191,8 @@ fn expect_reports(history: History, ann: scenarios.TestClient, project: Str) {
   }
 
   progress = ann.get(project)
+  expect progress.int_at("out_of_tests")
+    == [0, 1, 2].count(who => is_at_work(history, who) and tests_left(history, who) == 0)
   expect progress.int_at("items.tests") == tests_in_use(history)
   expect progress.int_at("items.withdrawn") == test_count - tests_in_use(history)
   for name in ["labeled", "needs_votes", "at_vote_limit", "settled"] {
