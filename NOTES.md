@@ -58,6 +58,7 @@
   rounded up, but never more than their number. That's estimated from 200 texts picked at random.
 - A share allows for two votes an item, however many the project's items really take.
 - A labeler is at work if they've answered a page, haven't been removed and aren't below the floor.
+- A test on a page that's still out is among its labeler's `tests_left`.
 - A page's size may say what README.md lists about its tests.
 - The floor is judged on at least `trial_tests` tests, and those still to come count as right.
 - Standing follows a scorecard's totals alone, so a change to a test can put a labeler below the

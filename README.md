@@ -58,8 +58,8 @@ If it's set but empty, the server doesn't start.
 | `DELETE /projects/:id/items/:item_id/answer` | manager | Withdraws a test, or hands a settled item back to its votes |
 | `PUT`, `DELETE /projects/:id/labelers/:name` | manager | Adds or removes a labeler |
 | `DELETE`, `PUT /projects/:id/labelers/:name/votes` | manager | Disqualifies a labeler, or undoes that |
-| `GET /projects/:id/labelers` | manager | Each one's standing, tests, mistakes and confusions |
-| `GET /projects/:id` | manager | The terms, and how many texts are `tests`, are `withdrawn` or have each status |
+| `GET /projects/:id/labelers` | manager | Each one's `standing`, `tests`, `mistakes`, `tests_left` and `confusions` |
+| `GET /projects/:id` | manager | The terms, how many texts are `tests`, are `withdrawn` or have each status, and how many labelers are `out_of_tests` |
 | `GET /projects/:id/export` | manager | The `labeled` and `unresolved` items, without the tests |
 | `POST /projects/:id/pages` | labeler | Returns `{id, categories, texts}`, with up to 10 texts, or 204 if there's no work just now |
 | `POST /projects/:id/pages/:page_id/labels` | labeler | Takes `{labels}`, one for each text, in order |
@@ -86,6 +86,10 @@ that's left. A share is only a forecast, so **tests can run out,** and a labeler
 untested. They run out early for someone who does much more than their share, or if items take many
 more than two votes. Remove a labeler who has stopped, or they still count as sharing the work.
 **Work that's uploaded or reopened later needs new tests.**
+
+So watch `out_of_tests` in `GET /projects/:id`, and upload more tests when it isn't 0. It counts the
+labelers at work whose `tests_left` is 0, since they've voted on every test that isn't withdrawn.
+Someone is at work if they've answered a page, and aren't removed, disqualified or below the floor.
 
 ## How an item is decided
 
@@ -222,7 +226,7 @@ saved:
 **That the best guess and its confidence are right is only tested.** That includes taking the
 earliest votes, and weighing each by its own labeler's scorecard. It's also only tested that the
 export shows each item once, in the right list and with its own text, votes and confidence, and that
-the progress report's counts are right.
+the progress report's counts and each labeler's `tests_left` are right.
 
 **Proved of how a new page's items are chosen:**
 - A settled item or a withdrawn test is never chosen.

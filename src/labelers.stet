@@ -86,6 +86,7 @@ data LabelerView {
   standing: Standing,
   tests: Int,
   mistakes: Int,
+  tests_left: Int,
   confusions: List<Confusion>,
 }
 
@@ -95,11 +96,15 @@ fn list(caller: SignedIn<Text>, request: Request, id: Str) -> LabelerList {
   database.read(request, state => {
     managing = access.as_manager(state, caller.id, id)
     labelers = state.labelers.all().under(managing.id).values()
-    LabelerList { labelers: labelers.map(labeler => view(managing.project, labeler)) }
+    LabelerList {
+      labelers: labelers.map(
+        labeler => view(managing.project, labeler, state.tests_left(managing.id, labeler))
+      ),
+    }
   })
 }
 
-fn view(project: Project, labeler: Labeler) -> LabelerView {
+fn view(project: Project, labeler: Labeler, tests_left: Size) -> LabelerView {
   card = labeler.card
   standing: Standing = if labeler.is_disqualified {
     :disqualified
@@ -117,6 +122,7 @@ fn view(project: Project, labeler: Labeler) -> LabelerView {
     standing,
     tests: card.answered,
     mistakes: card.mistakes,
+    tests_left,
     confusions: confusions(project.categories, card),
   }
 }

@@ -9,7 +9,8 @@ test "a labeler finds the project until they're removed" with scenarios {
     expect ann.get("/projects").text_at("managing.0.name") == "ann's pets"
     expect bo.get("/projects").text_at("labeling.0.name") == "ann's pets"
     expect ann.get("{project}/labelers").json_at("labelers.0")
-      == `{"name":"bo","active":true,"standing":"on_trial","tests":0,"mistakes":0,"confusions":[]}`
+      == `{"name":"bo","active":true,"standing":"on_trial","tests":0,"mistakes":0,`
+        + `"tests_left":0,"confusions":[]}`
 
     expect ann.delete("{project}/labelers/bo").status() == 204
     expect bo.get("/projects").int_at("labeling.size") == 0

@@ -194,7 +194,7 @@ fn tests_due(state: State, labeling: Labeling, panel: Panel, seed: Int) -> Size 
   })
 
   remaining = Remaining {
-    tests: test_count - labeler.card.answered,
+    tests: state.tests_left(id, labeler),
     share: dealing.share(open_items, count_at_work(state, id, terms)),
   }
 
@@ -210,12 +210,10 @@ fn needs_votes(item: Item, panel: Panel) -> Bool {
   item.kind is :unsettled and panel.judge(item.votes).status is :needs_votes
 }
 
-// Every page has a real item, so whoever has answered one has a real vote.
 fn count_at_work(state: State, project_id: Str, terms: Terms) -> Size {
   var count: Size = 0
   for row in state.labelers.all().under(project_id) {
-    labeler = row.value()
-    if labeler.real_votes > 0 and labeler.is_active and not labeler.is_dropped(terms) { count += 1 }
+    if row.value().is_at_work(terms) { count += 1 }
   }
 
   count

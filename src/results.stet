@@ -70,7 +70,14 @@ data Counts {
   withdrawn: Int,
 }
 
-data Progress is Json { id: Text, name: Text, categories: Categories, terms: Terms, items: Counts }
+data Progress is Json {
+  id: Text,
+  name: Text,
+  categories: Categories,
+  terms: Terms,
+  items: Counts,
+  out_of_tests: Int,
+}
 
 fn progress(caller: SignedIn<Text>, request: Request, id: Str) -> Progress {
   database.read(request, state => {
@@ -86,7 +93,20 @@ fn progress(caller: SignedIn<Text>, request: Request, id: Str) -> Progress {
     }
 
     project = managing.project
-    Progress { id, name: project.name, categories: project.categories, terms: project.terms, items }
+    Progress {
+      id,
+      name: project.name,
+      categories: project.categories,
+      terms: project.terms,
+      items,
+      out_of_tests: count_out_of_tests(state, managing),
+    }
+  })
+}
+
+fn count_out_of_tests(state: State, managing: Managing) -> Size {
+  state.labelers.all().under(managing.id).values().count(labeler => {
+    labeler.is_at_work(managing.project.terms) and state.tests_left(managing.id, labeler) == 0
   })
 }
 

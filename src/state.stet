@@ -42,6 +42,11 @@ pub fn Labeler.is_dropped(self, terms: Terms) -> Bool {
   @is_disqualified or @card.is_below_floor(terms)
 }
 
+// Every page has a real item, so whoever has answered one has a real vote.
+pub fn Labeler.is_at_work(self, terms: Terms) -> Bool {
+  @real_votes > 0 and @is_active and not @is_dropped(terms)
+}
+
 pub data LabelerIndexes { active_member: store.Index<Text> }
 
 pub LabelerIndexes is store.Indexes<(Text, Text), Labeler> {
@@ -89,6 +94,11 @@ pub fn State.item(self, project_id: Str, number: Int) -> Item {
 
 pub fn State.text(self, project_id: Str, number: Int) -> Text {
   @texts.get((project_id, number)) else panic("a text is never removed")
+}
+
+// A scorecard counts each vote on a test that's in use, and no other.
+pub fn State.tests_left(self, project_id: Str, labeler: Labeler) -> Size {
+  @items.count_by(it => it.tests, project_id) - labeler.card.answered
 }
 
 // Labelers who were removed are on it too, since their work still counts.
