@@ -1,0 +1,55 @@
+// Tests of how long a labeler waits for their answers to be saved. Computing takes no time in a
+// simulation, so a slow disk stands for whatever makes one page slower to save than another.
+import tasks
+import server/scenarios { TestClient, set_disk_fault }
+import ./clients { answer, hire, new_project, sign_up, take_page, truth, upload, with_server }
+
+with scenarios
+
+fn time(action: fn()) -> Duration {
+  began = Clock.monotonic()
+  action()
+  Clock.monotonic() - began
+}
+
+fn time_answer(labeler: TestClient, project: Str, disk_delay: Duration) -> Duration {
+  page = take_page(labeler, project) else panic("there's work")
+  set_disk_fault(if disk_delay == 0s { :ok } else { :slow(disk_delay) })
+  wait = time(() => { expect answer(labeler, project, page, truth).status() == 204 })
+  set_disk_fault(:ok)
+  wait
+}
+
+test "the wait doesn't show that answers took longer to save, whatever the cause" {
+  set_time_limit(120s)
+  delay = each(1ms, 2ms)
+  with_server(() => {
+    ann = sign_up("ann")
+    project = new_project(ann)
+    upload(ann, project, items: 2_400, tests: 20)
+    bo = hire(ann, project, "bo")
+    waits =
+      List.filled_by(120, _ => (time_answer(bo, project, delay), time_answer(bo, project, 0s)))
+    slower = waits.sum(((delayed, _)) => waits.count(((_, usual)) => delayed > usual))
+    quicker = waits.sum(((delayed, _)) => waits.count(((_, usual)) => delayed < usual))
+
+    // Five standard deviations either way. Simulated waits are whole milliseconds, so many tie.
+    expect 30 <= 50 + 50 * (slower - quicker) / (120 * 120) <= 70
+  })
+}
+
+test "one labeler's wait doesn't hold up the rest" {
+  with_server(() => {
+    ann = sign_up("ann")
+    project = new_project(ann)
+    upload(ann, project, items: 200, tests: 20)
+    team = List.filled_by(40, i => hire(ann, project, "labeler{i}"))
+    pages = team.map(labeler => take_page(labeler, project) else panic("there's work"))
+    waits = tasks.map_index(40, i => time(() => {
+      expect answer(team[i], project, pages[i], truth).status() == 204
+    }))
+
+    // About 8 ms of each is the simulated network's.
+    expect waits.all(wait => wait <= 20ms)
+  })
+}
