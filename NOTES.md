@@ -4,7 +4,8 @@
 1. Nobody labels the same item twice.
 2. Nothing that the service sends marks a text as a test, and no position on a page is likelier to
    hold one. A page's size can say how many it has, so a text that comes alone is a real item.
-   Neither the wait for a page, nor the wait for its answers to be saved, says whether it has one.
+   Neither the wait for a page, nor the wait for its answers to be saved, says whether it has one,
+   whatever the team's size.
 3. While a labeler is below the accuracy floor or disqualified, none of their votes counts toward any
    label, and the items that needed those votes are offered again. Undoing it loses nothing.
 4. A real item gets a label only when its weighted votes are convincing, or its manager settles it.

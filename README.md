@@ -177,6 +177,13 @@ either starts or stops between pages, a labeler can guess that a test was change
 which. Tests that read differently can also be spotted, and so can those that labelers compare with
 each other.
 
+In a large team a vote on a test takes a little longer to save. To hide that, answers are
+acknowledged after a random 3 to 7 ms, and nobody else waits meanwhile. If a slow disk or a busy
+server takes a save past 3 ms, the random 0 to 4 ms that follow only blur the difference. Other
+replies aren't delayed, so a labeler who is close to the server might still see it by timing a
+second request during the save. Late in a project, a page can be both slower to find and likelier
+to have a test.
+
 ## What's proved, and what's tested
 
 The proofs are about calls that return, and take the store's and the libraries' own code on trust.
@@ -278,8 +285,8 @@ cover **which texts are dealt, or how long a reply takes.** They're about `give_
 - That dealing a page looks at the same items however many tests it gets, or its labeler has left,
   and that the sample behind a share is the same whatever it finds.
 - That the built server deals a page, and saves its answers, about as quickly with a test as
-  without. That's timed for one labeler in a large project, and would miss a slight difference.
-  In a team of 200, a review found that answers do take longer to save with a test (REVIEWS.md).
+  without. That's timed in a large project, for teams of 1 and 200, and would miss a slight
+  difference. In a simulation, a save that takes 1 or 2 ms longer doesn't show in the wait.
 - That only the exact join code makes an account, that guesses are limited, and that the code is in
   no reply, log or saved data. It's proved just that `POST /join` makes that check first.
 - That any name which can sign up can be added to a project, or handed one.

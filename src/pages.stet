@@ -298,11 +298,28 @@ fn answer_page(
   page_id: Str,
   sent: Answers,
 ) -> Response {
-  database.write(
+  began = Clock.monotonic()
+  response = database.write(
     request,
     caller,
     (state, tx) => take_answers(edit state, tx.user_id, id, page_id, sent),
   )
+
+  hide_save_time(began)
+  response
+}
+
+// A vote is saved with all of its item's others, and in a large team a test has far more than a
+// real item. That adds up to half a millisecond to a save of about one.
+const least_answer_wait = 3ms
+
+// A slow disk or a busy server can take a save past that. This then blurs what's left to see.
+const most_extra_wait = 4ms
+
+// Call this after the write and not in it, or other writers would wait too.
+fn hide_save_time(began: MonotonicTime) {
+  left = max(least_answer_wait - (Clock.monotonic() - began), 0s)
+  _ = Timer.sleep(left + Random.below(most_extra_wait.micros()) * 1us)
 }
 
 pub fn take_answers(

@@ -1,5 +1,6 @@
 // Tests of how long a labeler waits for their answers to be saved. Computing takes no time in a
 // simulation, so a slow disk stands for whatever makes one page slower to save than another.
+import sim
 import tasks
 import server/scenarios { TestClient, set_disk_fault }
 import ./clients { answer, hire, new_project, sign_up, take_page, truth, upload, with_server }
@@ -22,6 +23,7 @@ fn time_answer(labeler: TestClient, project: Str, disk_delay: Duration) -> Durat
 
 test "the wait doesn't show that answers took longer to save, whatever the cause" {
   set_time_limit(120s)
+  sim.set_max_delay(0ms)  // Otherwise the disk's own 2 ms a call makes every save a slow one.
   delay = each(1ms, 2ms)
   with_server(() => {
     ann = sign_up("ann")
@@ -38,6 +40,18 @@ test "the wait doesn't show that answers took longer to save, whatever the cause
   })
 }
 
+test "on a disk that's too slow for that, the wait still varies by much more than a test adds" {
+  sim.set_max_delay(0ms)
+  with_server(() => {
+    ann = sign_up("ann")
+    project = new_project(ann)
+    upload(ann, project, items: 400, tests: 20)
+    bo = hire(ann, project, "bo")
+    waits = List.filled_by(40, _ => time_answer(bo, project, 20ms)).sorted()
+    expect waits[35] - waits[4] >= 3ms
+  })
+}
+
 test "one labeler's wait doesn't hold up the rest" {
   with_server(() => {
     ann = sign_up("ann")
@@ -49,7 +63,7 @@ test "one labeler's wait doesn't hold up the rest" {
       expect answer(team[i], project, pages[i], truth).status() == 204
     }))
 
-    // About 8 ms of each is the simulated network's.
+    // The simulation's own delays take some of this. In a queue, the last would wait over 120 ms.
     expect waits.all(wait => wait <= 20ms)
   })
 }
