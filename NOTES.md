@@ -1,5 +1,10 @@
 # Notes
 
+## Open questions
+- **Should a member be able to end their other sessions without changing their password?** All of
+  their sessions share one limit on guesses, so a thief who holds one can keep guessing, and the
+  owner's own change then gets 429. For now there's no other way to end a thief's session.
+
 ## What must always hold
 1. Nobody labels the same item twice.
 2. Nothing that the service sends marks a text as a test, and no position on a page is likelier to
@@ -23,12 +28,15 @@
 13. A project has exactly one manager at every moment, and only they can hand it over.
 14. A handover changes no item, vote, scorecard or label.
 15. Nobody who hands a project over is ever added as its labeler.
+16. Once a password is changed, no earlier session works, and only the new password logs in.
 
 ## Other rules
 - The join code is checked before the name and the password are judged, so without it a name that's
   taken gets `bad_code` too. A `code` that isn't text is a wrong one.
 - A client address may send 60 wrong or missing codes at once, and then one a minute. Past that its
   sign-ups get 429, even with the right code. A restart forgets the count.
+- A new password may be the same as the old one, and still ends the member's sessions. A change
+  that's repeated gets 401, even under the same key, so if its reply is lost, log in again.
 - A manager may add any member who hasn't managed the project, without asking them. To anyone else,
   a project's routes answer 404. Accounts, projects and items can't be deleted.
 - A name can't have an @ after its first character, as an email address does. That's 400 `bad_name`.

@@ -43,12 +43,18 @@ every team's writes get 507. With it, a sign-up needs a `code` that equals it ex
 address. Logging in never needs it, so setting or changing it leaves existing accounts as they are.
 If it's set but empty, the server doesn't start.
 
+To shut out someone who knows your password, change it with `POST /password`. A wrong `password` is
+403 `bad_password`, and a `new_password` that couldn't sign up is 400. A member gets ten wrong
+guesses and then one every 30 s, and past that even the right one gets 429. **A forgotten password
+can't be reset,** and its projects are then stranded.
+
 ## Routes
 
 | Route | Who | What it does |
 |-|-|-|
 | `POST /join` | anyone | Takes `{name, password}`, with the `code` if there is one, and returns a `token` |
 | `POST /login` | anyone | Takes `{name, password}`, and returns a `token`. `POST /logout` ends it |
+| `POST /password` | a member | Takes `{password, new_password}`, ends all of their sessions, and returns a new `token` |
 | `GET /projects` | a member | Lists the projects that they're `managing` and `labeling` |
 | `POST /projects` | a member | Takes `{name, categories, terms}`, and makes them its manager |
 | `PUT /projects/:id/manager/:name` | manager | Hands the project to that member |
@@ -289,6 +295,8 @@ cover **which texts are dealt, or how long a reply takes.** They're about `give_
   difference. In a simulation, a save that takes 1 or 2 ms longer doesn't show in the wait.
 - That only the exact join code makes an account, that guesses are limited, and that the code is in
   no reply, log or saved data. It's proved just that `POST /join` makes that check first.
+- That a new password ends every earlier session and the old password, even in a race or a crash,
+  that a refusal changes nothing, and that guesses are limited.
 - That any name which can sign up can be added to a project, or handed one.
 - That no request without a body stores more than a short row or two.
 - That only the manager sees results, and that teams are kept apart.

@@ -1,6 +1,7 @@
-// Signing up, logging in and logging out.
+// Signing up, logging in and out, and changing a password.
 import error
 import settings
+import server/account
 import server/http { Anyone, NoLimit, Request, Response, SignedIn }
 import server/members
 import server/verbs { Verbs }
@@ -14,6 +15,7 @@ pub fn add_routes(edit router: http.Router<Text>) {
   router.with(members.slow, group => {
     group.write("POST /join", join)
     group.write("POST /login", log_in)
+    group.write("POST /password", change_password)
   })
 }
 
@@ -40,4 +42,11 @@ fn log_in(_: Anyone<NoLimit>, request: Request) -> Response {
 
 fn log_out(caller: SignedIn<Text>, request: Request) -> Response {
   members.log_out(request, caller, database)
+}
+
+// server/members limits the guesses, ends all of the caller's sessions, and adds a new token.
+fn change_password(caller: SignedIn<Text>, request: Request) -> Response {
+  current = account.password_in(request)
+  new = account.password_in(request, "new_password")
+  members.new_password(request, caller, current, new, database, (_, member) => member.to_response())
 }

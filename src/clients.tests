@@ -14,6 +14,13 @@ pub fn log_in(name: Str) -> TestClient {
     .with_login(anonymous().post("/login", "name={name}&password={name}+password", :form))
 }
 
+// `two_worlds` needs a request to copy for this route. One that worked would end the session that
+// it goes on to use.
+pub fn guess_password(member: TestClient) {
+  expect member.post("/password", "password=a+guess&new_password=a+long+password", :form).status()
+    == 403
+}
+
 // Creates a project whose categories are cat, dog and fox, and returns its path.
 pub fn new_project(manager: TestClient, terms: Str = `{}`) -> Text {
   start = `{"categories":["cat","dog","fox"],"name":"`

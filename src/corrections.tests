@@ -1,7 +1,9 @@
 import tasks
 import server/scenarios { Reply, kill, start, wait }
 import server/two_worlds
-import ./clients { answer, hire, new_project, take_page, truth, upload, with_server, work_once }
+import ./clients {
+  answer, guess_password, hire, new_project, take_page, truth, upload, with_server, work_once,
+}
 import ./spam { Team, as_bo, ids, texts }
 
 with scenarios
@@ -314,7 +316,10 @@ test "labelers are sent the same bytes, whichever text was corrected, withdrawn 
     )
 
     expect work_once(team.bo, team.path, _ => "spam").size == 10
-    for labeler in [team.bo, team.cy] { expect take_page(labeler, team.path) is none }
+    for labeler in [team.bo, team.cy] {
+      expect take_page(labeler, team.path) is none
+      guess_password(labeler)
+    }
   })
 }
 

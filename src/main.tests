@@ -10,7 +10,10 @@ import ./clients {
 with scenarios
 
 fn set_up_team(name: Str) -> Customer {
-  (manager, spare) = (sign_up(name), log_in(name))
+  // The access test needs a change of password that works, and `log_in` needs it to stay the same.
+  passwords = "password={name}+password&new_password={name}+password"
+  expect sign_up(name).post("/password", passwords, :form).status() == 200
+  (manager, spare) = (log_in(name), log_in(name))
   terms = `{"min_confidence":60,"vote_limit":2,"accuracy_floor":50,"trial_tests":1}`
   project = new_project(manager, terms)
   upload(manager, project, items: 30, tests: 3)

@@ -3,8 +3,8 @@ import tasks
 import server/scenarios { wait }
 import server/two_worlds
 import ./clients {
-  answer, hire, is_test, mistake, new_project, sign_up, take_page, truth, upload, with_server, work,
-  work_once,
+  answer, guess_password, hire, is_test, mistake, new_project, sign_up, take_page, truth, upload,
+  with_server, work, work_once,
 }
 
 with scenarios
@@ -290,6 +290,7 @@ test "a labeler who stays above the floor can't tell whether they got a test rig
     // Nor does a later page tell him.
     _ = ann.post("{project}/items", `{"items":[{"text":"digs"}]}`)
     expect work(bo, project, _ => "fox") == ["digs"]
+    guess_password(bo)
   })
 }
 
@@ -327,6 +328,7 @@ test "labelers are sent the same bytes, whichever of the texts are the tests" {
 
     expect work(bo, project, text => if text < "text 3" { "dog" } else { "cat" }).size == 6
     expect take_page(cy, project)?.texts.size == 6
+    for labeler in [bo, cy] { guess_password(labeler) }
   })
 }
 

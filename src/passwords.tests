@@ -1,7 +1,8 @@
 // Tests of changing a password.
 import json
+import tasks
 import server/scenarios { Reply, TestClient, anonymous, as_user, kill, start }
-import ./clients { log_in, with_server }
+import ./clients { log_in, sign_up, with_server }
 import ./spam { Team }
 
 with scenarios
@@ -42,5 +43,116 @@ test "a new password ends all of a member's sessions, and the old one no longer 
       kill()
       start([])
     }
+  })
+}
+
+test "a new password is refused just when it couldn't sign up, and a refusal changes nothing" {
+  candidate = each<Text>(
+    "",
+    "1234567",
+    "é".repeat(7),
+    "é".repeat(8),
+    "password",
+    "12345678",
+    "ann",
+    "        ",
+    "nul \0 inside",
+    "xy".repeat(2_048),
+    "xy".repeat(2_048) + "z",
+  )
+  with_server(() => {
+    ann = sign_up("ann")
+    joined =
+      anonymous().post("/join", json.object().put("name", "bo").put("password", candidate).finish())
+    rows = scenarios.stored_rows()
+    status = change_password(ann, old_password, candidate).status()
+    expect status is 200 | 400 and status == joined.status()
+    is_refused = status == 400
+    expect (scenarios.stored_rows() == rows) == is_refused and is_signed_in(ann) == is_refused
+    expect log_in_with(if is_refused { old_password } else { candidate }).status() == 200
+  })
+}
+
+test "a change needs a session and both passwords" {
+  with_server(() => {
+    ann = sign_up("ann")
+    expect change_password(anonymous(), old_password, new_password).status() == 401
+    for body in [`{"password":"ann password"}`, `{"new_password":"another long password"}`, ""] {
+      expect ann.post("/password", body).status() == 400
+    }
+
+    expect is_signed_in(ann) and log_in_with(old_password).status() == 200
+  })
+}
+
+test "a member's sessions get ten guesses between them, and then one every 30 s" {
+  with_server(() => {
+    (sessions, bo) = ([sign_up("ann"), log_in("ann")], sign_up("bo"))
+    statuses =
+      List.filled_by(15, i => change_password(sessions[i % 2], "guess {i}", new_password).status())
+    expect statuses == List.filled(10, 403) + List.filled(5, 429)
+
+    // If a right guess got in now, the limit wouldn't slow a guesser at all.
+    expect change_password(sessions[0], old_password, new_password).status() == 429
+    expect log_in_with(old_password).status() == 200
+    expect change_password(bo, "bo password", new_password).status() == 200
+    scenarios.wait(30s)
+    expect change_password(sessions[0], old_password, new_password).status() == 200
+  })
+}
+
+test "of two changes at once, just one is made" {
+  with_server(() => {
+    sessions = [sign_up("ann"), log_in("ann")]
+    replies = simulate(
+      only: [],
+      () => tasks.map_index(
+        2,
+        i => change_password(sessions[i], old_password, "{new_password} {i}"),
+      ),
+    )
+    expect replies.count(reply => reply.status() == 200) == 1
+    for i, reply in replies {
+      expect (log_in_with("{new_password} {i}").status() == 200) == (reply.status() == 200)
+      expect not is_signed_in(sessions[i])
+    }
+  })
+}
+
+test "a login that races with a change leaves no session behind" {
+  with_server(() => {
+    ann = sign_up("ann")
+    replies = simulate(only: [], () => tasks.map_index(2, i => match i {
+      0 => change_password(ann, old_password, new_password)
+      else => log_in_with(old_password)
+    }))
+
+    expect replies[0].status() == 200
+    expect replies[1].status() == 401 or not is_signed_in(as_user("ann").with_login(replies[1]))
+  })
+}
+
+// This runs many times, with a crash, a power loss or a disk fault at each write in turn.
+test "whatever fails, the password and its sessions change together or not at all" {
+  with_server(() => {
+    (first, second) = (sign_up("ann"), log_in("ann"))
+    reply = simulate(() => change_password(first, old_password, new_password))
+    is_changed = log_in_with(new_password).status() == 200
+    expect is_changed or reply.end is not :status(200)
+    expect log_in_with(old_password).status() == if is_changed { 401 } else { 200 }
+    expect is_signed_in(first) != is_changed and is_signed_in(second) != is_changed
+  })
+}
+
+test "neither a password nor the new token is logged or saved, even under an idempotency key" {
+  with_server(() => {
+    keyed = sign_up("ann").with_header("idempotency-key", "one key")
+    since = scenarios.checkpoint()
+    changed = change_password(keyed, old_password, new_password)
+    for secret in [old_password, new_password, changed.text_at("token")] {
+      expect not since.was_logged(secret) and scenarios.count_writes_containing(secret) == 0
+    }
+
+    expect change_password(keyed, old_password, new_password).status() == 401
   })
 }
