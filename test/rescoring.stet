@@ -1,5 +1,5 @@
 // Times the manager's changes in the largest project: 20,000 texts in 50 categories, with a test
-// that all of its 200 labelers have voted on. One of the changes is to hand it over.
+// that all of its 200 labelers have voted on. They include a disqualification and a handover.
 import exec
 import json { Json }
 import web
@@ -9,6 +9,7 @@ const item_count = 20_000
 const labeler_count = 200
 
 data Scores { tests: Int, mistakes: Int }
+data Progress is Json { out_of_tests: Int }
 data Labelers is Json { labelers: List<Scores> }
 
 // The first five are the tests, so each labeler's first page has them all.
@@ -48,6 +49,11 @@ fn check_scores(manager: web.Client, id: Str, expected: Scores) {
   if listed.labelers != List.filled(labeler_count, expected) { panic("a scorecard is wrong") }
 }
 
+fn check_out_of_tests(manager: web.Client, id: Str, expected: Int) {
+  progress = json.decode<Progress>(manager.request("/projects/{id}", web.Request {}).body)
+  if progress.out_of_tests != expected { panic("the wrong number are out of tests") }
+}
+
 fn main() {
   var server = start()
   manager = sign_up("ann")
@@ -71,12 +77,17 @@ fn main() {
   check_scores(manager, id, Scores { tests: 5, mistakes: 1 })
   change(manager, id, 1, none)
   change(manager, id, item_count - 1, "c1")
+  votes: Url = "/projects/{id}/labelers/labeler0/votes"
+  send_quickly(manager, votes, web.Request { method: "DELETE" })
   successor = sign_up("di")
   send_quickly(manager, "/projects/{id}/manager/di", web.Request { method: "PUT" })
 
   _ = exec.stop(server, :kill, 0s)
   server = start()
   check_scores(successor, id, Scores { tests: 4, mistakes: 1 })
+  check_out_of_tests(successor, id, labeler_count - 1)
+  send_quickly(successor, votes, web.Request { method: "PUT" })
+  check_out_of_tests(successor, id, labeler_count)
   change(successor, id, 1, "c2")
   check_scores(successor, id, Scores { tests: 5, mistakes: 2 })
   if exec.stop(server, :term, 10s) is not :exited(0) { panic("the server didn't stop cleanly") }
