@@ -4,6 +4,10 @@
 - **Should a member be able to end their other sessions without changing their password?** All of
   their sessions share one limit on guesses, so a thief who holds one can keep guessing, and the
   owner's own change then gets 429. For now there's no other way to end a thief's session.
+- **Should the wait for a page be padded too?** By rule 2 it doesn't say whether the page has a
+  test. But late in a project a page is slower to find, and also likelier to have one. Over a whole
+  project with 200 labelers and 20 tests, the page with a test was the slower in 43% to 73% of
+  pairs, and mostly in 45% to 60% within one round. For now only answers are padded.
 
 ## What must always hold
 1. Nobody labels the same item twice.
@@ -11,8 +15,8 @@
    hold one. A page's size can say how many it has, so a text that comes alone is a real item.
    Neither the wait for a page, nor the wait for its answers to be saved, says whether it has one,
    whatever the team's size.
-3. While a labeler is below the accuracy floor or disqualified, none of their votes counts toward any
-   label, and the items that needed those votes are offered again. Undoing it loses nothing.
+3. While a labeler is below the accuracy floor or disqualified, none of their votes counts toward
+   any label, and the items that needed those votes are offered again. Undoing it loses nothing.
 4. A real item gets a label only when its weighted votes are convincing, or its manager settles it.
    Every other one is exported as unresolved.
 5. A real item is handed out until it's convincing, settled or at the vote limit, and no longer.

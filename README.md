@@ -228,8 +228,8 @@ saved:
 **Proved of the floor and the verdicts:**
 - A labeler who has finished the trial is below the floor exactly when their accuracy is, and nobody
   is while their accuracy is at it or above.
-- While a labeler is below the floor or disqualified, each verdict is what it would be had they never
-  voted.
+- While a labeler is below the floor or disqualified, each verdict is what it would be had they
+  never voted.
 - An item's `votes` is the number of its voters who are neither, up to the vote limit.
 - Its verdict is `labeled` exactly when its confidence reaches `min_confidence`.
 - The export and the progress report start from every real item, and from no test, withdrawn or not.
