@@ -1,21 +1,28 @@
 import json
 import random
 import tasks
-import server/scenarios { Reply, anonymous, as_user }
-import ./clients { new_project, sign_up, with_server }
+import server/scenarios { anonymous, as_user }
+import ./clients {
+  is_refused, new_project, password_of, sign_up, try_to_join, try_to_log_in, with_server,
+}
 import ./main
 
 with scenarios
 
-fn try_to_join(name: Str) -> Reply {
-  login = json.object().put("name", name).put("password", "a long password")
-  anonymous().post("/join", login.finish())
+test "a member can sign up, log in and change their password with forms" {
+  with_server(() => {
+    form = "name=ann&password=a+long+password"
+    expect anonymous().post("/join", form, :form).status() == 200
+    ann = as_user("ann").with_login(anonymous().post("/login", form, :form))
+    passwords = "password=a+long+password&new_password=another+password"
+    expect ann.post("/password", passwords, :form).status() == 200
+    expect try_to_log_in("ann", "another password").status() == 200
+  })
 }
 
 test "an email address is refused as a name, since no manager could add it" {
   with_server(() => {
-    refused = try_to_join("bo@example.com")
-    expect refused.status() == 400 and refused.text_at("error") == "bad_name"
+    expect is_refused(try_to_join("bo@example.com"), 400, "bad_name")
     expect try_to_log_in("bo@example.com").status() == 401
   })
 }
@@ -33,7 +40,7 @@ test "any name is either refused, or can be added to a project, removed and made
     ann = sign_up("ann")
     project = new_project(ann)
     for name in Set.of(List.filled_by(10, _ => odd_name(edit rng))) {
-      joined = try_to_join(name)
+      joined = try_to_join(name, "a long password")  // One made from the name may be too common.
       if joined.status() != 200 {
         expect joined.text_at("error") == "bad_name"
         continue
@@ -55,31 +62,18 @@ fn odd_name(edit rng: random.Rng) -> Text {
   List.filled_by(1 + rng.below(3), _ => copy name_parts[rng.below(name_parts.size)]).join("")
 }
 
-fn join_with(name: Str, code: Str) -> Reply {
-  login = json.object().put("name", name).put("password", "a long password").put("code", code)
-  anonymous().post("/join", login.finish())
-}
-
-fn try_to_log_in(name: Str) -> Reply {
-  login = json.object().put("name", name).put("password", "a long password")
-  anonymous().post("/login", login.finish())
-}
-
-fn is_bad_code(reply: Reply) -> Bool {
-  reply.status() == 403 and reply.text_at("error") == "bad_code"
-}
-
 test "once there's a join code, signing up needs it, and logging in doesn't" {
   with_server(() => {
-    ann = as_user("ann").with_login(try_to_join("ann"))
-    expect join_with("bo", "anything").status() == 200
+    ann = sign_up("ann")
+    expect try_to_join("bo", code: "anything").status() == 200
 
     scenarios.start(["JOIN_CODE=plum-tree-42"])
     expect ann.get("/projects").status() == 200 and try_to_log_in("ann").status() == 200
-    expect is_bad_code(try_to_join("cy")) and is_bad_code(join_with("cy", "Plum-tree-42"))
+    expect is_refused(try_to_join("cy"), 403, "bad_code")
+    expect is_refused(try_to_join("cy", code: "Plum-tree-42"), 403, "bad_code")
     expect try_to_log_in("cy").status() == 401
 
-    joined = join_with("cy", "plum-tree-42")
+    joined = try_to_join("cy", code: "plum-tree-42")
     expect joined.status() == 200
     expect as_user("cy").with_login(joined).get("/projects").status() == 200
   })
@@ -119,42 +113,46 @@ fn near_misses(cut: Cut, extra: Char) -> List<Text> {
 
 test "no route makes an account for anything but the exact code" (cut: Cut, extra: Char) {
   with_join_code(() => {
-    expect join_with("ann", join_code).status() == 200
+    expect try_to_join("ann", code: join_code).status() == 200
     rows = scenarios.stored_rows()
     for code in near_misses(cut, extra) {
-      body = `{"name":"cy","password":"a long password","code":` + code + "}"
+      body = `{"name":"cy","password":` + json.quote(password_of("cy")) + `,"code":` + code + "}"
       for (method, pattern) in scenarios.served_routes() {
         for path in scenarios.fill_in_path(pattern, ["cy"]) {
-          expect is_bad_code(anonymous().call(method, path, body)) == (path == "/join")
+          expect is_refused(anonymous().call(method, path, body), 403, "bad_code")
+            == (path == "/join")
         }
       }
     }
 
     expect scenarios.stored_rows() == rows and try_to_log_in("cy").status() == 401
-    expect join_with("cy", join_code).status() == 200 and scenarios.stored_rows() != rows
+    expect try_to_join("cy", code: join_code).status() == 200 and scenarios.stored_rows() != rows
   })
 }
 
 test "a form needs the code too, and without it nobody learns that a name is taken" {
   with_join_code(() => {
     form = "name=cy&password=a+long+password"
-    expect is_bad_code(anonymous().post("/join", form, :form))
+    expect is_refused(anonymous().post("/join", form, :form), 403, "bad_code")
     expect anonymous().post("/join", "{form}&code={join_code}", :form).status() == 200
-    expect is_bad_code(anonymous().post("/join", form, :form))
+    expect is_refused(anonymous().post("/join", form, :form), 403, "bad_code")
   })
 }
 
 test "guesses are limited even if they come at once, and right codes and logins aren't" {
   with_join_code(() => {
-    for i in 0..70 { expect join_with("member{i}", join_code).status() == 200 }
-    statuses = tasks.map_index(70, i => join_with("guesser{i}", "guess {i}").status())
+    for i in 0..70 {
+      expect try_to_join("member{i}", code: join_code).status() == 200
+    }
+
+    statuses = tasks.map_index(70, i => try_to_join("guesser{i}", code: "guess {i}").status())
     expect statuses.sorted() == List.filled(60, 403) + List.filled(10, 429)
 
     // If a right guess got in now, the limit wouldn't slow a guesser at all.
-    expect join_with("cy", join_code).status() == 429
+    expect try_to_join("cy", code: join_code).status() == 429
     expect try_to_log_in("member0").status() == 200
     scenarios.wait(1m)
-    expect join_with("cy", join_code).status() == 200
+    expect try_to_join("cy", code: join_code).status() == 200
   })
 }
 
@@ -164,10 +162,10 @@ test "the join code is in no reply, log or saved data" {
     scenarios.start(["JOIN_CODE={join_code}"])
     keyed = anonymous().with_header("idempotency-key", "one key")
     replies = [
-      join_with("cy", join_code),
-      join_with("cy", join_code),
-      join_with("di", "{join_code}!"),
-      join_with("di@example.com", join_code),
+      try_to_join("cy", code: join_code),
+      try_to_join("cy", code: join_code),
+      try_to_join("di", code: "{join_code}!"),
+      try_to_join("di@example.com", code: join_code),
       keyed.post("/join", "name=di&password=a+long+password&code={join_code}", :form),
       anonymous().post("/join", `{"code":"` + join_code),
       anonymous().post("/join?code={join_code}", "name=ed&password=a+long+password", :form),

@@ -1,24 +1,42 @@
 // What the tests of the whole server share. They run it on a simulated network, disk and clock.
-import json
+import json { Json }
 import server/scenarios { Reply, TestClient, anonymous, as_user }
 import ./main
 
 pub fn with_server(scene: fn()) { scenarios.run(main.main, scene) }
 
-pub fn sign_up(name: Str) -> TestClient {
-  as_user(name).with_login(anonymous().post("/join", "name={name}&password={name}+password", :form))
+// Whether the server answered with this status and this `error`.
+pub fn is_refused(reply: Reply, status: Int, code: Str) -> Bool {
+  reply.status() == status and reply.text_at("error") == code
 }
 
-pub fn log_in(name: Str) -> TestClient {
-  as_user(name)
-    .with_login(anonymous().post("/login", "name={name}&password={name}+password", :form))
+data Login is Json { name: Text, password: Text, code: Text? = none }
+
+// Each member has this one, unless a test gives another.
+pub fn password_of(name: Str) -> Text { "{name} password" }
+
+pub fn try_to_join(name: Str, password: Str? = none, code: Str? = none) -> Reply {
+  login = Login { name, password: password else password_of(name), code }
+  anonymous().post("/join", json.encode(login))
+}
+
+pub fn try_to_log_in(name: Str, password: Str? = none) -> Reply {
+  login = Login { name, password: password else password_of(name) }
+  anonymous().post("/login", json.encode(login))
+}
+
+pub fn sign_up(name: Str) -> TestClient { as_user(name).with_login(try_to_join(name)) }
+
+pub fn log_in(name: Str) -> TestClient { as_user(name).with_login(try_to_log_in(name)) }
+
+pub fn change_password(member: TestClient, from: Str, to: Str) -> Reply {
+  member.post("/password", json.object().put("password", from).put("new_password", to).finish())
 }
 
 // `two_worlds` needs a request to copy for this route. One that worked would end the session that
 // it goes on to use.
 pub fn guess_password(member: TestClient) {
-  expect member.post("/password", "password=a+guess&new_password=a+long+password", :form).status()
-    == 403
+  expect change_password(member, "a guess", "a long password").status() == 403
 }
 
 // Creates a project whose categories are cat, dog and fox, and returns its path.
@@ -39,7 +57,7 @@ pub fn hire(manager: TestClient, project: Str, name: Str) -> TestClient {
 const animals: List<Text> = ["cat", "dog", "fox"]
 
 data Sent { text: Text, answer: Text? }
-Sent is json.Json
+Sent is Json
 
 // Uploads texts such as "dog 4 item of ann". Each begins with its true category, and says whether
 // it's a test, so that a simulated labeler can be as right or as wrong as a scene needs.
@@ -58,7 +76,7 @@ pub fn upload(manager: TestClient, project: Str, items: Size, tests: Size) {
     == 200
 }
 
-pub data Given is json.Json { id: Text, texts: List<Text> }
+pub data Given is Json { id: Text, texts: List<Text> }
 
 // Returns none if there's no work for this labeler just now.
 pub fn take_page(labeler: TestClient, project: Str) -> Given? {

@@ -2,7 +2,8 @@ import tasks
 import server/scenarios { Reply, kill, start, wait }
 import server/two_worlds
 import ./clients {
-  answer, guess_password, hire, new_project, take_page, truth, upload, with_server, work_once,
+  answer, guess_password, hire, is_refused, new_project, take_page, truth, upload, with_server,
+  work_once,
 }
 import ./spam { Team, as_bo, ids, texts }
 
@@ -63,7 +64,7 @@ test "a page holds nothing while its labeler is below the floor, but is still th
 
     team.set_answer(9, "ham")
     for refused in [cy.post("{path}/pages", ""), answer(cy, path, of_cy, _ => "spam")] {
-      expect refused.status() == 403 and refused.text_at("error") == "below_floor"
+      expect is_refused(refused, 403, "below_floor")
     }
 
     of_bo = take_page(bo, path) else panic("there's work")
@@ -110,8 +111,7 @@ test "a withdrawn test keeps its votes, but is scored for nobody and goes on no 
       == `{"tests":4,"labeled":0,"needs_votes":5,"at_vote_limit":0,"settled":0,"withdrawn":1}`
 
     di = hire(team.ann, team.path, "di")
-    refused = di.post("{team.path}/pages", "")
-    expect refused.status() == 409 and refused.text_at("error") == "not_ready"
+    expect is_refused(di.post("{team.path}/pages", ""), 409, "not_ready")
     expect team.upload([10], "spam").json_at("ids") == "[10]"
     expect take_page(di, team.path)?.texts.sorted() == texts([0, 1, 2, 3, 4, 5, 6, 7, 8, 10])
   })
@@ -209,7 +209,7 @@ test "an upload has to agree with an item as it now stands, and never changes it
       team.upload([9], "spam"),
       team.upload([9]),
     ] {
-      expect refused.status() == 409 and refused.text_at("error") == "answer_differs"
+      expect is_refused(refused, 409, "answer_differs")
     }
 
     expect team.everything() == changed

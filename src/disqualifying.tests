@@ -1,14 +1,10 @@
 // Tests of a manager throwing out a labeler's votes, and bringing them back.
 import tasks
-import server/scenarios { Reply, kill, start }
-import ./clients { answer, sign_up, take_page, with_server, work_once }
+import server/scenarios { kill, start }
+import ./clients { answer, is_refused, sign_up, take_page, with_server, work_once }
 import ./spam { Team, texts }
 
 with scenarios
-
-fn is_below_floor(reply: Reply) -> Bool {
-  reply.status() == 403 and reply.text_at("error") == "below_floor"
-}
 
 test "a disqualified labeler's items are decided again, and undoing it brings their votes back" {
   with_server(() => {
@@ -21,7 +17,7 @@ test "a disqualified labeler's items are decided again, and undoing it brings th
     for item in 0..5 { expect team.exported(item) == "needs_votes null null null 0" }
     expect team.standings() == ["bo disqualified 0/5", "cy on_trial 0/0"]
     expect ann.get("{path}/labelers").json_at("labelers.0.active") == "true"
-    expect is_below_floor(bo.post("{path}/pages", ""))
+    expect is_refused(bo.post("{path}/pages", ""), 403, "below_floor")
     for at in 0..5 { expect team.tests().int_at("tests.{at}.votes") == 1 }
 
     expect work_once(cy, path, _ => "spam").size == 10
@@ -97,7 +93,7 @@ test "a page holds nothing while its labeler is disqualified, but is still their
     expect of_bo.texts.sorted() == texts([10, 11, 12]) and take_page(cy, path) is none
 
     team.disqualify("bo")
-    expect is_below_floor(answer(bo, path, of_bo, _ => "ham"))
+    expect is_refused(answer(bo, path, of_bo, _ => "ham"), 403, "below_floor")
     for item in 0..5 { expect team.exported(item) == "settled spam null null 0" }
     of_cy = (take_page(cy, path) else panic("there's work")).texts.sorted()
     expect of_cy.size == 6 and of_cy[3..] == texts([10, 11, 12])

@@ -1,6 +1,6 @@
 import tasks
 import server/scenarios { Reply, TestClient, kill, start }
-import ./clients { answer, new_project, sign_up, take_page, with_server }
+import ./clients { answer, is_refused, new_project, sign_up, take_page, with_server }
 import ./spam { Team, texts }
 
 with scenarios
@@ -25,10 +25,6 @@ fn manages(member: TestClient, project: Str) -> Bool {
   is_listed = listed(member, "managing").has(project)
   expect member.get("{project}/export").status() == if is_listed { 200 } else { 404 }
   is_listed
-}
-
-fn is_conflict(reply: Reply, code: Str) -> Bool {
-  reply.status() == 409 and reply.text_at("error") == code
 }
 
 test "the new manager sees just what the old one did, who is shut out, even after a restart" {
@@ -93,8 +89,7 @@ test "the team works on, and a page that's out can still be answered" {
       expect under_di.exported(item) == "labeled spam spam 86.76 1"
     }
 
-    refused = bo.post("{path}/pages", "")
-    expect refused.status() == 403 and refused.text_at("error") == "below_floor"
+    expect is_refused(bo.post("{path}/pages", ""), 403, "below_floor")
   })
 }
 
@@ -127,13 +122,13 @@ test "a project counts toward the 100 of whoever manages it now" {
   with_server(() => {
     (team, di, _) = (Team(), sign_up("di"), sign_up("ed"))
     own = List.filled_by(100, _ => new_project(di))
-    expect is_conflict(name_manager(team.ann, team.path, "di"), "too_many_projects")
+    expect is_refused(name_manager(team.ann, team.path, "di"), 409, "too_many_projects")
     expect manages(team.ann, team.path)
 
     for name in ["di", "ed"] { expect name_manager(di, own[0], name).status() == 204 }
     _ = hand_to(team, di)
     one_more = di.post("/projects", `{"name":"Pets","categories":["cat","dog"]}`)
-    expect is_conflict(one_more, "too_many_projects")
+    expect is_refused(one_more, 409, "too_many_projects")
   })
 }
 
@@ -152,7 +147,7 @@ test "a labeler can't be made the manager, even if they're below the floor" {
     team = Team()
     at_first = team.everything()
     for name in ["bo", "cy", "CY"] {
-      expect is_conflict(name_manager(team.ann, team.path, name), "is_labeler")
+      expect is_refused(name_manager(team.ann, team.path, name), 409, "is_labeler")
     }
 
     expect team.everything() == at_first
@@ -172,14 +167,14 @@ test "a removed labeler can be made the manager, and can't label even once they'
     at_first = team.everything()
 
     under_cy = hand_to(team, cy)
-    expect is_conflict(cy.put("{path}/labelers/cy", ""), "is_manager")
+    expect is_refused(cy.put("{path}/labelers/cy", ""), 409, "is_manager")
     expect cy.post("{path}/pages", "").status() == 404
     expect answer(cy, path, page, _ => "spam").status() == 404
     expect under_cy.everything() == at_first
     expect listed(cy, "managing") == [path] and listed(cy, "labeling") == []
 
     _ = hand_to(under_cy, ann)
-    expect is_conflict(ann.put("{path}/labelers/cy", ""), "was_manager")
+    expect is_refused(ann.put("{path}/labelers/cy", ""), 409, "was_manager")
     expect answer(cy, path, page, _ => "spam").status() == 404
     expect team.everything() == at_first
   })
@@ -191,21 +186,21 @@ test "a former manager can't be added as a labeler, but can manage it again or l
     Team { path, ann, .. } = team
     at_first = team.everything()
     under_di = hand_to(team, di)
-    expect is_conflict(di.put("{path}/labelers/ann", ""), "was_manager")
+    expect is_refused(di.put("{path}/labelers/ann", ""), 409, "was_manager")
     expect under_di.everything() == at_first and ann.post("{path}/pages", "").status() == 404
 
     under_ed = hand_to(under_di, ed)
     kill()
     start([])
     for name in ["ann", "DI"] {
-      expect is_conflict(ed.put("{path}/labelers/{name}", ""), "was_manager")
+      expect is_refused(ed.put("{path}/labelers/{name}", ""), 409, "was_manager")
     }
 
     expect ed.put("{new_project(ed)}/labelers/ann", "").status() == 204
 
     _ = hand_to(under_ed, ann)
-    expect is_conflict(ann.put("{path}/labelers/ann", ""), "is_manager")
-    expect is_conflict(ann.put("{path}/labelers/ed", ""), "was_manager")
+    expect is_refused(ann.put("{path}/labelers/ann", ""), 409, "is_manager")
+    expect is_refused(ann.put("{path}/labelers/ed", ""), 409, "was_manager")
     expect team.everything() == at_first
   })
 }

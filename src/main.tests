@@ -4,15 +4,15 @@ import server/access_test { Customer }
 import server/request_search
 import server/scenarios
 import ./clients {
-  hire, log_in, new_project, sign_up, take_page, truth, upload, with_server, work_once,
+  change_password, hire, log_in, new_project, password_of, sign_up, take_page, truth, upload,
+  with_server, work_once,
 }
 
 with scenarios
 
 fn set_up_team(name: Str) -> Customer {
   // The access test needs a change of password that works, and `log_in` needs it to stay the same.
-  passwords = "password={name}+password&new_password={name}+password"
-  expect sign_up(name).post("/password", passwords, :form).status() == 200
+  expect change_password(sign_up(name), password_of(name), password_of(name)).status() == 200
   (manager, spare) = (log_in(name), log_in(name))
   terms = `{"min_confidence":60,"vote_limit":2,"accuracy_floor":50,"trial_tests":1}`
   project = new_project(manager, terms)

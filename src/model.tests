@@ -4,7 +4,7 @@ import json { Json }
 import random
 import server/scenarios { kill, start, wait }
 import ./clients {
-  Given, answer, hire, is_test, mistake, new_project, sign_up, take_page, truth, upload,
+  Given, answer, hire, is_refused, is_test, mistake, new_project, sign_up, take_page, truth, upload,
   with_server,
 }
 import ./exact { Ballot, TestAnswer }
@@ -329,7 +329,7 @@ fn Model.add(edit self, who: Who, manager: scenarios.TestClient, project: Str) {
   if labeler_names[who] == @manager.name {
     expect reply.text_at("error") == "is_manager"
   } else if @past_managers.has(labeler_names[who]) {
-    expect reply.status() == 409 and reply.text_at("error") == "was_manager"
+    expect is_refused(reply, 409, "was_manager")
   } else {
     expect reply.status() == 204
     _ = @history.removed.swap_remove(who)

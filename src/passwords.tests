@@ -1,22 +1,16 @@
 // Tests of changing a password.
-import json
 import tasks
-import server/scenarios { Reply, TestClient, anonymous, as_user, kill, start }
-import ./clients { log_in, sign_up, with_server }
+import server/scenarios { TestClient, anonymous, as_user, kill, start }
+import ./clients {
+  change_password, is_refused, log_in, password_of, sign_up, try_to_join, try_to_log_in,
+  with_server,
+}
 import ./spam { Team }
 
 with scenarios
 
-const old_password = "ann password"
+const old_password = password_of("ann")
 const new_password = "another long password"
-
-fn change_password(member: TestClient, from: Str, to: Str) -> Reply {
-  member.post("/password", json.object().put("password", from).put("new_password", to).finish())
-}
-
-fn log_in_with(password: Str) -> Reply {
-  anonymous().post("/login", json.object().put("name", "ann").put("password", password).finish())
-}
 
 fn is_signed_in(member: TestClient) -> Bool {
   status = member.get("/projects").status()
@@ -29,8 +23,7 @@ test "a new password ends all of a member's sessions, and the old one no longer 
     team = Team.with_cheat()
     (first, second) = (team.ann, log_in("ann"))
     export = first.get("{team.path}/export").body
-    wrong = change_password(first, "not her password", new_password)
-    expect wrong.status() == 403 and wrong.text_at("error") == "bad_password"
+    expect is_refused(change_password(first, "not her password", new_password), 403, "bad_password")
     expect change_password(first, old_password, "short").status() == 400
     expect is_signed_in(first) and is_signed_in(second)
 
@@ -39,7 +32,8 @@ test "a new password ends all of a member's sessions, and the old one no longer 
     for _ in 0..2 {
       expect as_user("ann").with_login(changed, "token").get("{team.path}/export").body == export
       expect not is_signed_in(first) and not is_signed_in(second) and is_signed_in(team.bo)
-      expect log_in_with(old_password).status() == 401 and log_in_with(new_password).status() == 200
+      expect try_to_log_in("ann", old_password).status() == 401
+        and try_to_log_in("ann", new_password).status() == 200
       kill()
       start([])
     }
@@ -62,14 +56,13 @@ test "a new password is refused just when it couldn't sign up, and a refusal cha
   )
   with_server(() => {
     ann = sign_up("ann")
-    joined =
-      anonymous().post("/join", json.object().put("name", "bo").put("password", candidate).finish())
+    joined = try_to_join("bo", candidate)
     rows = scenarios.stored_rows()
     status = change_password(ann, old_password, candidate).status()
     expect status is 200 | 400 and status == joined.status()
     is_refused = status == 400
     expect (scenarios.stored_rows() == rows) == is_refused and is_signed_in(ann) == is_refused
-    expect log_in_with(if is_refused { old_password } else { candidate }).status() == 200
+    expect try_to_log_in("ann", if is_refused { old_password } else { candidate }).status() == 200
   })
 }
 
@@ -81,7 +74,7 @@ test "a change needs a session and both passwords" {
       expect ann.post("/password", body).status() == 400
     }
 
-    expect is_signed_in(ann) and log_in_with(old_password).status() == 200
+    expect is_signed_in(ann) and try_to_log_in("ann", old_password).status() == 200
   })
 }
 
@@ -94,8 +87,8 @@ test "a member's sessions get ten guesses between them, and then one every 30 s"
 
     // If a right guess got in now, the limit wouldn't slow a guesser at all.
     expect change_password(sessions[0], old_password, new_password).status() == 429
-    expect log_in_with(old_password).status() == 200
-    expect change_password(bo, "bo password", new_password).status() == 200
+    expect try_to_log_in("ann", old_password).status() == 200
+    expect change_password(bo, password_of("bo"), new_password).status() == 200
     scenarios.wait(30s)
     expect change_password(sessions[0], old_password, new_password).status() == 200
   })
@@ -113,7 +106,7 @@ test "of two changes at once, just one is made" {
     )
     expect replies.count(reply => reply.status() == 200) == 1
     for i, reply in replies {
-      expect (log_in_with("{new_password} {i}").status() == 200) == (reply.status() == 200)
+      expect (try_to_log_in("ann", "{new_password} {i}").status() == 200) == (reply.status() == 200)
       expect not is_signed_in(sessions[i])
     }
   })
@@ -124,7 +117,7 @@ test "a login that races with a change leaves no session behind" {
     ann = sign_up("ann")
     replies = simulate(only: [], () => tasks.map_index(2, i => match i {
       0 => change_password(ann, old_password, new_password)
-      else => log_in_with(old_password)
+      else => try_to_log_in("ann", old_password)
     }))
 
     expect replies[0].status() == 200
@@ -137,9 +130,9 @@ test "whatever fails, the password and its sessions change together or not at al
   with_server(() => {
     (first, second) = (sign_up("ann"), log_in("ann"))
     reply = simulate(() => change_password(first, old_password, new_password))
-    is_changed = log_in_with(new_password).status() == 200
+    is_changed = try_to_log_in("ann", new_password).status() == 200
     expect is_changed or reply.end is not :status(200)
-    expect log_in_with(old_password).status() == if is_changed { 401 } else { 200 }
+    expect try_to_log_in("ann", old_password).status() == if is_changed { 401 } else { 200 }
     expect is_signed_in(first) != is_changed and is_signed_in(second) != is_changed
   })
 }
