@@ -2,10 +2,9 @@ import json
 import random
 import tasks
 import server/scenarios { anonymous, as_user }
-import ./clients {
-  is_refused, new_project, password_of, sign_up, try_to_join, try_to_log_in, with_server,
-}
+import ./clients { is_refused, password_of, sign_up, try_to_join, try_to_log_in, with_server }
 import ./main
+import ./pets
 
 with scenarios
 
@@ -37,8 +36,7 @@ test "any name is either refused, or can be added to a project, removed and made
 ) {
   var rng = random.new(seed)
   with_server(() => {
-    ann = sign_up("ann")
-    project = new_project(ann)
+    (ann, project) = pets.set_up()
     for name in Set.of(List.filled_by(10, _ => odd_name(edit rng))) {
       joined = try_to_join(name, "a long password")  // One made from the name may be too common.
       if joined.status() != 200 {

@@ -1,4 +1,5 @@
 // What the tests of the whole server share. They run it on a simulated network, disk and clock.
+// pets.tests and spam.tests have projects that are ready to use.
 import json { Json }
 import server/scenarios { Reply, TestClient, anonymous, as_user }
 import ./main
@@ -39,10 +40,10 @@ pub fn guess_password(member: TestClient) {
   expect change_password(member, "a guess", "a long password").status() == 403
 }
 
-// Creates a project whose categories are cat, dog and fox, and returns its path.
-pub fn new_project(manager: TestClient, terms: Str = `{}`) -> Text {
-  start = `{"categories":["cat","dog","fox"],"name":"`
-  created = manager.post("/projects", start + "{manager.name}'s pets" + `","terms":` + terms + "}")
+// Returns the project's path. `terms` is JSON.
+pub fn create_project(manager: TestClient, name: Str, categories: [Text], terms: Str) -> Text {
+  new = json.object().put("name", name).put("categories", categories)
+  created = manager.post("/projects", new.raw("terms", terms).finish())
   expect created.status() == 201
   "/projects/{created.text_at("id")}"
 }
@@ -54,26 +55,10 @@ pub fn hire(manager: TestClient, project: Str, name: Str) -> TestClient {
   labeler
 }
 
-const animals: List<Text> = ["cat", "dog", "fox"]
+pub data Sent is Json { text: Text, answer: Text? = none }
 
-data Sent { text: Text, answer: Text? }
-Sent is Json
-
-// Uploads texts such as "dog 4 item of ann". Each begins with its true category, and says whether
-// it's a test, so that a simulated labeler can be as right or as wrong as a scene needs.
-pub fn upload(manager: TestClient, project: Str, items: Size, tests: Size) {
-  real = List.filled_by(items, i => Sent {
-    text: "{animals[i % 3]} {i} item of {manager.name}",
-    answer: none,
-  })
-
-  known = List.filled_by(tests, i => Sent {
-    text: "{animals[i % 3]} {i} test of {manager.name}",
-    answer: animals[i % 3],
-  })
-
-  expect manager.post("{project}/items", json.object().put("items", real + known).finish()).status()
-    == 200
+pub fn send_items(manager: TestClient, project: Str, items: [Sent]) -> Reply {
+  manager.post("{project}/items", json.object().put("items", items).finish())
 }
 
 pub data Given is Json { id: Text, texts: List<Text> }
@@ -84,14 +69,6 @@ pub fn take_page(labeler: TestClient, project: Str) -> Given? {
   if reply.status() == 204 { return none }
   expect reply.status() == 200
   json.try_decode<Given>(reply.body) else panic("that isn't a page")
-}
-
-pub fn truth(text: Str) -> Text { text.cut(' ').0 }
-
-pub fn is_test(text: Str) -> Bool { text.contains(" test ") }
-
-pub fn mistake(text: Str) -> Text {
-  if truth(text) == "cat" { "dog" } else { "cat" }
 }
 
 pub fn answer(labeler: TestClient, project: Str, page: Given, label_for: fn(Str) -> Text) -> Reply {

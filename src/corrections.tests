@@ -1,10 +1,8 @@
 import tasks
 import server/scenarios { Reply, kill, start, wait }
 import server/two_worlds
-import ./clients {
-  answer, guess_password, hire, is_refused, new_project, take_page, truth, upload, with_server,
-  work_once,
-}
+import ./clients { answer, guess_password, hire, is_refused, take_page, with_server, work_once }
+import ./pets { new_project, truth, upload }
 import ./spam { Team, as_bo, ids, texts }
 
 with scenarios

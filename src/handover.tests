@@ -1,6 +1,7 @@
 import tasks
 import server/scenarios { Reply, TestClient, kill, start }
-import ./clients { answer, is_refused, new_project, sign_up, take_page, with_server }
+import ./clients { answer, is_refused, sign_up, take_page, with_server }
+import ./pets { new_project }
 import ./spam { Team, texts }
 
 with scenarios

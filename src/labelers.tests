@@ -1,10 +1,10 @@
 import server/scenarios
-import ./clients { hire, new_project, sign_up, with_server }
+import ./clients { hire, sign_up, with_server }
+import ./pets
 
 test "a labeler finds the project until they're removed" with scenarios {
   with_server(() => {
-    ann = sign_up("ann")
-    project = new_project(ann)
+    (ann, project) = pets.set_up()
     bo = hire(ann, project, "bo")
     expect ann.get("/projects").text_at("managing.0.name") == "ann's pets"
     expect bo.get("/projects").text_at("labeling.0.name") == "ann's pets"
@@ -20,8 +20,7 @@ test "a labeler finds the project until they're removed" with scenarios {
 
 test "a manager can't add themselves, or someone who hasn't signed up" with scenarios {
   with_server(() => {
-    ann = sign_up("ann")
-    project = new_project(ann)
+    (ann, project) = pets.set_up()
     expect ann.put("{project}/labelers/ANN", "").text_at("error") == "is_manager"
     expect ann.put("{project}/labelers/nobody", "").status() == 404
     expect ann.delete("{project}/labelers/ann").status() == 404
@@ -39,8 +38,7 @@ test "confusions are listed with the commonest first" {
 
 test "a project has at most 200 labelers, who can still be added again" with scenarios {
   with_server(() => {
-    ann = sign_up("ann")
-    project = new_project(ann)
+    (ann, project) = pets.set_up()
     for i in 0..200 { _ = hire(ann, project, "labeler{i}") }
     _ = sign_up("bo")
     expect ann.put("{project}/labelers/bo", "").text_at("error") == "too_many_labelers"

@@ -4,9 +4,9 @@ import server/access_test { Customer }
 import server/request_search
 import server/scenarios
 import ./clients {
-  change_password, hire, log_in, new_project, password_of, sign_up, take_page, truth, upload,
-  with_server, work_once,
+  change_password, hire, log_in, password_of, sign_up, take_page, with_server, work_once,
 }
+import ./pets { new_project, truth, upload }
 
 with scenarios
 

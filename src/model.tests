@@ -3,11 +3,9 @@
 import json { Json }
 import random
 import server/scenarios { kill, start, wait }
-import ./clients {
-  Given, answer, hire, is_refused, is_test, mistake, new_project, sign_up, take_page, truth, upload,
-  with_server,
-}
+import ./clients { Given, answer, hire, is_refused, sign_up, take_page, with_server }
 import ./exact { Ballot, TestAnswer }
+import ./pets { is_test, mistake, new_project, truth, upload }
 
 const terms = `{"min_confidence":80,"vote_limit":2,"accuracy_floor":60,"trial_tests":4}`
 const categories: List<Text> = ["cat", "dog", "fox"]

@@ -2,10 +2,8 @@ import json
 import tasks
 import server/scenarios { wait }
 import server/two_worlds
-import ./clients {
-  answer, guess_password, hire, is_test, mistake, new_project, sign_up, take_page, truth, upload,
-  with_server, work, work_once,
-}
+import ./clients { answer, guess_password, hire, take_page, with_server, work, work_once }
+import ./pets { is_test, mistake, truth, upload }
 
 with scenarios
 
@@ -13,9 +11,7 @@ fn real_texts(texts: [Text]) -> List<Text> { texts.filter(text => text.contains(
 
 test "a page is only an id, the categories and the texts, and stays the same until it's answered" {
   with_server(() => {
-    ann = sign_up("ann")
-    project = new_project(ann)
-    upload(ann, project, items: 30, tests: 10)
+    (ann, project) = pets.set_up(items: 30, tests: 10)
     bo = hire(ann, project, "bo")
     first = bo.post("{project}/pages", "")
     expect first.body
@@ -37,9 +33,7 @@ test "a page is only an id, the categories and the texts, and stays the same unt
 
 test "asking for a page again stores nothing, even under a new idempotency key" {
   with_server(() => {
-    ann = sign_up("ann")
-    project = new_project(ann)
-    upload(ann, project, items: 30, tests: 10)
+    (ann, project) = pets.set_up(items: 30, tests: 10)
     bo = hire(ann, project, "bo")
     page = take_page(bo, project)
     rows = scenarios.stored_rows().size
@@ -53,9 +47,7 @@ test "asking for a page again stores nothing, even under a new idempotency key" 
 
 test "under one idempotency key, a retried answer is accepted again, and the next page is new" {
   with_server(() => {
-    ann = sign_up("ann")
-    project = new_project(ann)
-    upload(ann, project, items: 30, tests: 10)
+    (ann, project) = pets.set_up(items: 30, tests: 10)
     bo = hire(ann, project, "bo").with_header("idempotency-key", "one key")
     page = take_page(bo, project) else panic("there's work")
     for _ in 0..2 { expect answer(bo, project, page, truth).status() == 204 }
@@ -66,8 +58,7 @@ test "under one idempotency key, a retried answer is accepted again, and the nex
 
 test "no work is given out until there are enough tests for a trial, and never tests alone" {
   with_server(() => {
-    ann = sign_up("ann")
-    project = new_project(ann)
+    (ann, project) = pets.set_up()
     bo = hire(ann, project, "bo")
     upload(ann, project, items: 0, tests: 9)
     expect bo.post("{project}/pages", "").text_at("error") == "not_ready"
@@ -80,8 +71,7 @@ test "no work is given out until there are enough tests for a trial, and never t
 
 test "a page of one text is a real item, and one of two during the trial has one of each" {
   with_server(() => {
-    ann = sign_up("ann")
-    project = new_project(ann, `{"trial_tests":1}`)
+    (ann, project) = pets.set_up(terms: `{"trial_tests":1}`)
     bo = hire(ann, project, "bo")
     upload(ann, project, items: 1, tests: 1)
     expect work(bo, project, truth).sorted() == ["cat 0 item of ann", "cat 0 test of ann"]
@@ -92,9 +82,7 @@ test "a page of one text is a real item, and one of two during the trial has one
 
 test "an item is held for 15 minutes, or until its holder is removed" {
   with_server(() => {
-    ann = sign_up("ann")
-    project = new_project(ann)
-    upload(ann, project, items: 3, tests: 10)
+    (ann, project) = pets.set_up(items: 3, tests: 10)
     (bo, cy, di) = (hire(ann, project, "bo"), hire(ann, project, "cy"), hire(ann, project, "di"))
     expect take_page(bo, project) is not none
     wait(14m)
@@ -109,9 +97,7 @@ test "an item is held for 15 minutes, or until its holder is removed" {
 
 test "labelers who ask at the same time get different real items" {
   with_server(() => {
-    ann = sign_up("ann")
-    project = new_project(ann)
-    upload(ann, project, items: 12, tests: 10)
+    (ann, project) = pets.set_up(items: 12, tests: 10)
     team = ["bo", "cy", "di"].map(name => hire(ann, project, name))
     pages = simulate(only: [], () => tasks.map_index(3, i => take_page(team[i], project)))
     given = pages.flat_map(page => real_texts(page?.texts else []))
@@ -123,9 +109,11 @@ test "labelers who ask at the same time get different real items" {
 test "when everyone works at once, each item still ends with just the votes that it may have" {
   set_time_limit(120s)
   with_server(() => {
-    ann = sign_up("ann")
-    project = new_project(ann, `{"min_confidence":99,"vote_limit":2,"trial_tests":2}`)
-    upload(ann, project, items: 12, tests: 4)
+    (ann, project) = pets.set_up(
+      items: 12,
+      tests: 4,
+      terms: `{"min_confidence":99,"vote_limit":2,"trial_tests":2}`,
+    )
     team = ["bo", "cy", "di", "ed"].map(name => hire(ann, project, name))
     var seen = simulate(only: [], () => tasks.map_index(5, i => match i {
       2 => work_once(team[i], project, mistake)
@@ -155,9 +143,8 @@ test "when everyone works at once, each item still ends with just the votes that
 
 test "a labeler sees each text once, and is scored on the tests among them" {
   with_server(() => {
-    ann = sign_up("ann")
-    project = new_project(ann, `{"min_confidence":99,"accuracy_floor":50}`)
-    upload(ann, project, items: 40, tests: 12)
+    (ann, project) =
+      pets.set_up(items: 40, tests: 12, terms: `{"min_confidence":99,"accuracy_floor":50}`)
     seen = work(hire(ann, project, "bo"), project, text => truth(text).replace("fox", "dog"))
     expect seen.size == 52 and Set.of(seen).size == 52
 
@@ -170,9 +157,7 @@ test "a labeler sees each text once, and is scored on the tests among them" {
 
 test "a page is answered whole, once, and by its own labeler" {
   with_server(() => {
-    ann = sign_up("ann")
-    project = new_project(ann)
-    upload(ann, project, items: 30, tests: 10)
+    (ann, project) = pets.set_up(items: 30, tests: 10)
     (bo, cy) = (hire(ann, project, "bo"), hire(ann, project, "cy"))
     page = take_page(bo, project) else panic("there's work")
     expect answer(cy, project, page, truth).status() == 409
@@ -189,9 +174,7 @@ test "a page is answered whole, once, and by its own labeler" {
 
 test "a labeler below the floor gets no more work, even if they're added again" {
   with_server(() => {
-    ann = sign_up("ann")
-    project = new_project(ann)
-    upload(ann, project, items: 30, tests: 10)
+    (ann, project) = pets.set_up(items: 30, tests: 10)
     bo = hire(ann, project, "bo")
     _ = work_once(bo, project, mistake)
     expect bo.post("{project}/pages", "").text_at("error") == "below_floor"
@@ -208,10 +191,8 @@ type Stream = List<List<Text>>
 // cat, which convinces nobody, so every item stays on offer to them all. Each is removed once
 // they've finished, so that all of it is the next one's share.
 fn streams(labelers: Size, items: Size, tests: Size, trial_tests: Size) -> List<Stream> {
-  ann = sign_up("ann")
   terms = json.object().put("min_confidence", 99).put("vote_limit", 15).put("accuracy_floor", 0)
-  project = new_project(ann, terms.put("trial_tests", trial_tests).finish())
-  upload(ann, project, items, tests)
+  (ann, project) = pets.set_up(items, tests, terms.put("trial_tests", trial_tests).finish())
   List.filled_by(labelers, i => {
     labeler = hire(ann, project, "labeler{i}")
     var pages = List<List<Text>>()
@@ -275,8 +256,7 @@ test "a trusted labeler is tested as often at the end of the work as in the midd
 
 test "a labeler who stays above the floor can't tell whether they got a test right" {
   two_worlds.run(with_server, worlds => {
-    ann = sign_up("ann")
-    project = new_project(ann, `{"trial_tests":1,"accuracy_floor":0}`)
+    (ann, project) = pets.set_up(terms: `{"trial_tests":1,"accuracy_floor":0}`)
     bo = hire(ann, project, "bo")
     start = `{"items":[{"text":"purrs"},{"text":"yaps","answer":`
     _ = worlds.secretly_either(
@@ -309,8 +289,7 @@ test "labelers are sent the same bytes, whichever of the texts are the tests" {
   set_time_limit(120s)
   others = each([3, 4, 5], [0, 2, 4])
   two_worlds.run(with_server, worlds => {
-    ann = sign_up("ann")
-    project = new_project(ann, `{"trial_tests":3,"accuracy_floor":0,"min_confidence":99}`)
+    (ann, project) = pets.set_up(terms: `{"trial_tests":3,"accuracy_floor":0,"min_confidence":99}`)
     (bo, cy) = (hire(ann, project, "bo"), hire(ann, project, "cy"))
     _ = worlds.secretly_either(
       owner: ann,
@@ -335,9 +314,7 @@ test "labelers are sent the same bytes, whichever of the texts are the tests" {
 // This runs many times, with a crash, a power loss or a disk fault at each write in turn.
 test "whatever fails, an accepted page is kept, and a retry doesn't count it twice" {
   with_server(() => {
-    ann = sign_up("ann")
-    project = new_project(ann)
-    upload(ann, project, items: 10, tests: 10)
+    (ann, project) = pets.set_up(items: 10, tests: 10)
     team = ["bo", "cy"].map(name => hire(ann, project, name))
     pages = team.map(labeler => take_page(labeler, project) else panic("there's work"))
     replies = simulate(() => tasks.map_index(2, i => answer(team[i], project, pages[i], truth)))

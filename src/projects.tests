@@ -1,5 +1,6 @@
 import server/scenarios
-import ./clients { new_project, sign_up, with_server }
+import ./clients { sign_up, with_server }
+import ./pets { new_project }
 
 with scenarios
 

@@ -1,16 +1,13 @@
 import server/scenarios { wait }
-import ./clients {
-  answer, hire, mistake, new_project, sign_up, take_page, truth, upload, with_server, work,
-  work_once,
-}
+import ./clients { answer, hire, take_page, with_server, work, work_once }
+import ./pets { mistake, truth, upload }
 import ./spam { Team }
 
 with scenarios
 
 test "the export has labels with their confidence, and the unresolved items apart" {
   with_server(() => {
-    ann = sign_up("ann")
-    project = new_project(ann, `{"min_confidence":60,"trial_tests":1}`)
+    (ann, project) = pets.set_up(terms: `{"min_confidence":60,"trial_tests":1}`)
     expect ann.get("{project}/export").body == `{"labeled":[],"unresolved":[]}`
 
     upload(ann, project, items: 1, tests: 1)
@@ -36,9 +33,11 @@ test "the export has labels with their confidence, and the unresolved items apar
 
 test "when a labeler falls below the floor, their labels are taken back and decided again" {
   with_server(() => {
-    ann = sign_up("ann")
-    project = new_project(ann, `{"min_confidence":70,"vote_limit":1,"accuracy_floor":100}`)
-    upload(ann, project, items: 30, tests: 30)
+    (ann, project) = pets.set_up(
+      items: 30,
+      tests: 30,
+      terms: `{"min_confidence":70,"vote_limit":1,"accuracy_floor":100}`,
+    )
 
     // Bo passes his trial while he gets every real item wrong.
     bo = hire(ann, project, "bo")
@@ -65,9 +64,8 @@ test "when a labeler falls below the floor, their labels are taken back and deci
 
 test "only the items that are in doubt get more opinions, up to the limit" {
   with_server(() => {
-    ann = sign_up("ann")
-    project = new_project(ann, `{"min_confidence":97,"vote_limit":3}`)
-    upload(ann, project, items: 30, tests: 10)
+    (ann, project) =
+      pets.set_up(items: 30, tests: 10, terms: `{"min_confidence":97,"vote_limit":3}`)
     _ = work(hire(ann, project, "bo"), project, truth)
     _ = work(hire(ann, project, "cy"), project, text => {
       if text.starts_with("dog 1 item") { "fox" } else { truth(text) }
@@ -83,9 +81,7 @@ test "only the items that are in doubt get more opinions, up to the limit" {
 
 test "a late vote past the limit is a spare, and a removed labeler's votes still count" {
   with_server(() => {
-    ann = sign_up("ann")
-    project = new_project(ann, `{"vote_limit":1,"trial_tests":1}`)
-    upload(ann, project, items: 1, tests: 1)
+    (ann, project) = pets.set_up(items: 1, tests: 1, terms: `{"vote_limit":1,"trial_tests":1}`)
     (bo, cy) = (hire(ann, project, "bo"), hire(ann, project, "cy"))
     late = take_page(bo, project) else panic("there's work")
     wait(1h)
@@ -101,8 +97,7 @@ test "a late vote past the limit is a spare, and a removed labeler's votes still
 
 test "a tie's best guess is the earlier category" {
   with_server(() => {
-    ann = sign_up("ann")
-    project = new_project(ann, `{"min_confidence":99,"vote_limit":4,"trial_tests":3}`)
+    (ann, project) = pets.set_up(terms: `{"min_confidence":99,"vote_limit":4,"trial_tests":3}`)
     team = ["bo", "cy", "di", "ed"].map(name => hire(ann, project, name))
 
     // There are three real items, so that each labeler's page has room for all three tests.

@@ -1,58 +1,40 @@
 // Tests of how many tests each labeler meets, and when, over the whole of a project.
 import json { Json }
 import server/scenarios { TestClient }
-import ./clients { hire, is_test, mistake, sign_up, truth, with_server, work_once }
+import ./clients { hire, with_server, work_once }
 import ./item { Item }
 import ./pages { Fresh }
 import ./panel { Vote }
+import ./pets { is_test, mistake, truth }
 import ./scorecard { Scorecard }
 import ./state { Labeler, Page, Project, State }
 import ./terms { Category, Terms }
 
 with scenarios
 
-data Sent is Json { text: Text, answer: Text? }
+const cats_and_dogs: List<Text> = ["cat", "dog"]
 
-// Half are cats and half are dogs. Their texts are like those of `clients.upload`.
-fn pets(from: Int, items: Size, tests: Size) -> List<Sent> {
-  List.filled_by(items + tests, i => {
-    animal = if i % 2 == 0 { "cat" } else { "dog" }
-    if i < items {
-      Sent { text: "{animal} {from + i} item of ann", answer: none }
-    } else {
-      Sent { text: "{animal} {from + i} test of ann", answer: animal }
-    }
-  })
-}
-
-data Team { manager: TestClient, project: Text, labelers: List<TestClient> }
-
-fn Team.new(size: Size, terms: Str = `{}`) -> Team {
-  manager = sign_up("ann")
-  new = `{"name":"Pets","categories":["cat","dog"],"terms":` + terms + "}"
-  project = "/projects/{manager.post("/projects", new).text_at("id")}"
-  Team {
-    manager,
-    project,
-    labelers: List.filled_by(size, i => hire(manager, project, "labeler{i}")),
-  }
-}
-
-fn Team.upload(self, items: Size, tests: Size, from: Int = 0) {
-  body = json.object().put("items", pets(from, items, tests)).finish()
-  expect @manager.post("{@project}/items", body).status() == 200
+// Returns the manager, the project and its labelers.
+fn set_up(
+  team_size: Size,
+  items: Size,
+  tests: Size,
+  terms: Str = `{}`,
+) -> (TestClient, Text, List<TestClient>) {
+  (ann, project) = pets.set_up(items, tests, terms, cats_and_dogs)
+  (ann, project, List.filled_by(team_size, i => hire(ann, project, "labeler{i}")))
 }
 
 // They take a page in turn until there's no work. `is_wrong` is given a labeler's position and how
 // many pages they've answered. Returns the number of tests on each page of each labeler.
-fn Team.take_turns(self, is_wrong: fn(Int, Int) -> Bool) -> List<List<Int>> {
-  var met = List.filled(@labelers.size, List<Int>()), was_work = true
+fn take_turns(team: [TestClient], project: Str, is_wrong: fn(Int, Int) -> Bool) -> List<List<Int>> {
+  var met = List.filled(team.size, List<Int>()), was_work = true
   while was_work {
     was_work = false
-    for who, labeler in @labelers {
+    for who, labeler in team {
       errs = is_wrong(who, met[who].size)
-      if errs and labeler.post("{@project}/pages", "").status() == 403 { continue }
-      texts = work_once(labeler, @project, text => if errs { mistake(text) } else { truth(text) })
+      if errs and labeler.post("{project}/pages", "").status() == 403 { continue }
+      texts = work_once(labeler, project, text => if errs { mistake(text) } else { truth(text) })
       if texts.is_empty() { continue }
       met[who].push(texts.count(text => is_test(text)))
       was_work = true
@@ -67,9 +49,8 @@ fn later_half(by_page: [Int]) -> [Int] { by_page.last_items(by_page.size / 2) }
 test "each of a team of ten is tested to the end" {
   set_time_limit(120s)
   with_server(() => {
-    team = Team(10)
-    team.upload(items: 5_000, tests: 40)
-    for tests in team.take_turns((_, _) => false) {
+    (_, project, team) = set_up(team_size: 10, items: 5_000, tests: 40)
+    for tests in take_turns(team, project, (_, _) => false) {
       expect tests.sum() >= 30 and later_half(tests).sum() >= 5
     }
   })
@@ -81,19 +62,18 @@ data Export is Json { labeled: List<Row> }
 test "one of ten who turns bad after their 12th page is dropped, and leaves no wrong label" {
   set_time_limit(120s)
   with_server(() => {
-    team = Team(10)
-    team.upload(items: 5_000, tests: 40)
-    _ = team.take_turns((who, answered) => who == 0 and answered >= 12)
+    (ann, project, team) = set_up(team_size: 10, items: 5_000, tests: 40)
+    _ = take_turns(team, project, (who, answered) => who == 0 and answered >= 12)
 
-    standings = team.manager.get("{team.project}/labelers")
+    standings = ann.get("{project}/labelers")
     at = List.filled_by(10, i => standings.text_at("labelers.{i}.name")).find("labeler0")
       else panic("they're listed")
     expect standings.text_at("labelers.{at}.standing") == "below_floor"
     expect standings.int_at("labelers.{at}.mistakes") == 9
     expect standings.int_at("labelers.{at}.tests") == 29
 
-    export = json.try_decode<Export>(team.manager.get("{team.project}/export").body)
-      else panic("that isn't an export")
+    export =
+      json.try_decode<Export>(ann.get("{project}/export").body) else panic("that isn't an export")
     expect export.labeled.size == 5_000
     expect export.labeled.count(row => row.label != truth(row.text)) == 0
   })
@@ -102,19 +82,21 @@ test "one of ten who turns bad after their 12th page is dropped, and leaves no w
 test "labelers who never ask for a page don't hurry the tests of one who does" {
   set_time_limit(120s)
   with_server(() => {
-    var team = Team(10)
-    team.upload(items: 5_000, tests: 40)
-    team.labelers.truncate(1)
-    expect later_half(team.take_turns((_, _) => false)[0]).sum() >= 2
+    (_, project, team) = set_up(team_size: 10, items: 5_000, tests: 40)
+    expect later_half(take_turns(team[..1], project, (_, _) => false)[0]).sum() >= 2
   })
 }
 
 test "pages have all the tests that they should, whichever upload those came in" {
   set_time_limit(120s)
   with_server(() => {
-    team = Team(1, `{"trial_tests":100}`)
-    for from in 0..1_500 by 500 { team.upload(items: 400, tests: 100, from) }
-    tests = team.take_turns((_, _) => false)[0]
+    (ann, project, team) =
+      set_up(team_size: 1, items: 400, tests: 100, terms: `{"trial_tests":100}`)
+    for from in [500, 1_000] {
+      pets.upload(ann, project, items: 400, tests: 100, from, cats_and_dogs)
+    }
+
+    tests = take_turns(team, project, (_, _) => false)[0]
     expect tests == List.filled(20, 5) + List.filled(123, 1)
   })
 }
@@ -132,10 +114,11 @@ test "in any team that shares the work evenly, everyone meets tests in the later
 ) {
   set_time_limit(120s)
   with_server(() => {
-    var team = Team(size + idle, if is_strict { `{"min_confidence":99}` } else { `{}` })
-    team.labelers.truncate(size)
-    team.upload(items: 9 * pages_each * size, tests: 40)
-    for tests in team.take_turns((_, _) => false) { expect later_half(tests).sum() >= 5 }
+    terms = if is_strict { `{"min_confidence":99}` } else { `{}` }
+    (_, project, team) = set_up(size + idle, items: 9 * pages_each * size, tests: 40, terms)
+    for tests in take_turns(team[..size], project, (_, _) => false) {
+      expect later_half(tests).sum() >= 5
+    }
   })
 }
 

@@ -1,8 +1,8 @@
 // A small project whose manager, Ann, got two answers wrong. Items 0 to 4 are real. Items 5 to 9
 // are tests, all uploaded as spam, though 8 and 9 are really ham.
-import json { Json }
+import json
 import server/scenarios { Reply, TestClient }
-import ./clients { hire, sign_up, work_once }
+import ./clients { Sent, create_project, hire, send_items, sign_up, work_once }
 
 pub data Team { path: Text, ann: TestClient, bo: TestClient, cy: TestClient }
 
@@ -11,8 +11,7 @@ pub fn Team.before_work(vote_limit: Int = 5) -> Team {
   ann = sign_up("ann")
   terms =
     json.object().put("trial_tests", 5).put("min_confidence", 80).put("vote_limit", vote_limit)
-  new = json.object().put("name", "Mail").put("categories", ["spam", "ham"]).object("terms", terms)
-  path = "/projects/{ann.post("/projects", new.finish()).text_at("id")}"
+  path = create_project(ann, "Mail", ["spam", "ham"], terms.finish())
   team = Team { path, ann, bo: hire(ann, path, "bo"), cy: hire(ann, path, "cy") }
   expect team.upload([0, 1, 2, 3, 4]).status() == 200
   expect team.upload([5, 6, 7, 8, 9], "spam").status() == 200
@@ -42,11 +41,8 @@ pub fn as_bo(text: Str) -> Text {
   if texts([5, 6, 7]).has(text) { "spam" } else { "ham" }
 }
 
-data Sent is Json { text: Text, answer: Text? }
-
 pub fn Team.upload(self, numbers: [Int], answer: Str? = none) -> Reply {
-  items = texts(numbers).map(text => Sent { text, answer })
-  @ann.post("{@path}/items", json.object().put("items", items).finish())
+  send_items(@ann, @path, texts(numbers).map(text => Sent { text, answer }))
 }
 
 pub fn Team.answer_path(self, number: Int) -> Text { "{@path}/items/{number}/answer" }

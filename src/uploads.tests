@@ -1,5 +1,6 @@
 import server/scenarios
-import ./clients { hire, new_project, sign_up, with_server }
+import ./clients { hire, sign_up, with_server }
+import ./pets { new_project }
 
 with scenarios
 
@@ -40,8 +41,7 @@ test "one bad item refuses the whole upload, and is named" {
 // This runs many times, with a crash, a power loss or a disk fault at each write in turn.
 test "whatever fails, an upload is saved whole or not at all, and can be sent again" {
   with_server(() => {
-    ann = sign_up("ann")
-    project = new_project(ann)
+    (ann, project) = pets.set_up()
     body = `{"items":[{"text":"purrs"},{"text":"barks","answer":"dog"},{"text":"digs"}]}`
     reply = simulate(() => ann.post("{project}/items", body))
 
@@ -56,8 +56,7 @@ test "whatever fails, an upload is saved whole or not at all, and can be sent ag
 
 test "a labeler can't upload, and so can't probe for a test item" {
   with_server(() => {
-    ann = sign_up("ann")
-    project = new_project(ann)
+    (ann, project) = pets.set_up()
     bo = hire(ann, project, "bo")
     expect bo.post("{project}/items", `{"items":[{"text":"purrs"}]}`).status() == 404
   })

@@ -3,7 +3,8 @@
 import sim
 import tasks
 import server/scenarios { TestClient, set_disk_fault }
-import ./clients { answer, hire, new_project, sign_up, take_page, truth, upload, with_server }
+import ./clients { answer, hire, take_page, with_server }
+import ./pets { truth }
 
 with scenarios
 
@@ -26,9 +27,7 @@ test "the wait doesn't show that answers took longer to save, whatever the cause
   sim.set_max_delay(0ms)  // Otherwise the disk's own 2 ms a call makes every save a slow one.
   delay = each(1ms, 2ms)
   with_server(() => {
-    ann = sign_up("ann")
-    project = new_project(ann)
-    upload(ann, project, items: 2_400, tests: 20)
+    (ann, project) = pets.set_up(items: 2_400, tests: 20)
     bo = hire(ann, project, "bo")
     waits =
       List.filled_by(120, _ => (time_answer(bo, project, delay), time_answer(bo, project, 0s)))
@@ -43,9 +42,7 @@ test "the wait doesn't show that answers took longer to save, whatever the cause
 test "on a disk that's too slow for that, the wait still varies by much more than a test adds" {
   sim.set_max_delay(0ms)
   with_server(() => {
-    ann = sign_up("ann")
-    project = new_project(ann)
-    upload(ann, project, items: 400, tests: 20)
+    (ann, project) = pets.set_up(items: 400, tests: 20)
     bo = hire(ann, project, "bo")
     waits = List.filled_by(40, _ => time_answer(bo, project, 20ms)).sorted()
     expect waits[35] - waits[4] >= 3ms
@@ -54,9 +51,7 @@ test "on a disk that's too slow for that, the wait still varies by much more tha
 
 test "one labeler's wait doesn't hold up the rest" {
   with_server(() => {
-    ann = sign_up("ann")
-    project = new_project(ann)
-    upload(ann, project, items: 200, tests: 20)
+    (ann, project) = pets.set_up(items: 200, tests: 20)
     team = List.filled_by(40, i => hire(ann, project, "labeler{i}"))
     pages = team.map(labeler => take_page(labeler, project) else panic("there's work"))
     waits = tasks.map_index(40, i => time(() => {
