@@ -9,7 +9,7 @@ with scenarios
 test "a disqualified labeler's items are decided again, and undoing it brings their votes back" {
   with_server(() => {
     team = Team.with_cheat()
-    Team { path, ann, bo, cy } = team
+    Team { path, manager: ann, bo, cy } = team
     for item in 0..5 { expect team.exported(item) == "labeled ham ham 93.10 1" }
     expect take_page(cy, path) is none
 
@@ -36,15 +36,14 @@ test "a disqualified labeler's items are decided again, and undoing it brings th
 test "it outlasts a removal and a handover, and only the manager can undo it" {
   with_server(() => {
     (team, di, _) = (Team.with_cheat(), sign_up("di"), sign_up("ed"))
-    Team { path, ann, bo, .. } = team
+    Team { path, manager: ann, bo, .. } = team
     at_first = ann.get("{path}/export").body
     expect ann.delete("{path}/labelers/bo").status() == 204
     expect ann.get("{path}/export").body == at_first
 
     for _ in 0..2 { team.disqualify("bo") }
     expect ann.put("{path}/labelers/bo", "").status() == 204
-    expect ann.put("{path}/manager/di", "").status() == 204
-    under_di = Team { ..team, ann: di }
+    under_di = team.hand_to(di)
     expect under_di.standings() == ["bo disqualified 0/5", "cy on_trial 0/0"]
 
     disqualified = under_di.everything()
@@ -111,7 +110,7 @@ test "answers that race with it are saved or refused whole, and count only once 
     page = take_page(team.bo, team.path) else panic("there's work")
     statuses = simulate(only: [], () => tasks.map_index(2, i => match i {
       0 => answer(team.bo, team.path, page, _ => "spam").status()
-      else => team.ann.delete(team.votes_path("bo")).status()
+      else => team.manager.delete(team.votes_path("bo")).status()
     }))
 
     was_saved = team.standings()[0] == "bo disqualified 0/5"

@@ -10,12 +10,6 @@ fn name_manager(caller: TestClient, project: Str, name: Str) -> Reply {
   caller.put("{project}/manager/{name}", "")
 }
 
-// A Team's methods act as its `ann`, so the one that's returned has the new manager in her place.
-fn hand_to(team: Team, member: TestClient) -> Team {
-  expect name_manager(team.ann, team.path, member.name).status() == 204
-  Team { ..team, ann: member }
-}
-
 // The paths of the projects in one of a member's two lists.
 fn listed(member: TestClient, list: Str) -> List<Text> {
   reply = member.get("/projects")
@@ -30,10 +24,10 @@ fn manages(member: TestClient, project: Str) -> Bool {
 
 test "the new manager sees just what the old one did, who is shut out, even after a restart" {
   with_server(() => {
-    (team, di, _) = (Team(), sign_up("di"), sign_up("ed"))
-    Team { path, ann, .. } = team
+    (team, di, _) = (Team.with_wrong_tests(), sign_up("di"), sign_up("ed"))
+    Team { path, manager: ann, .. } = team
     at_first = team.everything()
-    under_di = hand_to(team, di)
+    under_di = team.hand_to(di)
     for _ in 0..2 {
       for route in ["", "/export", "/labelers", "/tests"] {
         expect ann.get("{path}{route}").status() == 404
@@ -61,11 +55,11 @@ test "the new manager sees just what the old one did, who is shut out, even afte
 
 test "the new manager can change the project, and hand it on or back" {
   with_server(() => {
-    (team, di, ed) = (Team(), sign_up("di"), sign_up("ed"))
-    under_di = hand_to(team, di)
+    (team, di, ed) = (Team.with_wrong_tests(), sign_up("di"), sign_up("ed"))
+    under_di = team.hand_to(di)
     for test in [8, 9] { under_di.set_answer(test, "ham") }
     expect under_di.upload([10]).json_at("ids") == "[10]"
-    _ = hand_to(hand_to(under_di, ed), team.ann)
+    _ = under_di.hand_to(ed).hand_to(team.manager)
 
     expect team.standings() == ["bo trusted 0/5", "cy below_floor 2/5"]
     for item in 0..5 { expect team.exported(item) == "labeled ham ham 91.72 1" }
@@ -76,14 +70,14 @@ test "the new manager can change the project, and hand it on or back" {
 
 test "the team works on, and a page that's out can still be answered" {
   with_server(() => {
-    team = Team()
+    team = Team.with_wrong_tests()
     Team { path, bo, cy, .. } = team
     expect team.upload([10, 11, 12]).status() == 200
     page = take_page(cy, path) else panic("there's work")
     expect page.texts.sorted() == texts([10, 11, 12])
     sent = cy.post("{path}/pages", "")
 
-    under_di = hand_to(team, sign_up("di"))
+    under_di = team.hand_to(sign_up("di"))
     expect cy.post("{path}/pages", "").body == sent.body
     expect answer(cy, path, page, _ => "spam").status() == 204
     for item in 10..13 {
@@ -96,8 +90,8 @@ test "the team works on, and a page that's out can still be answered" {
 
 test "only the manager hands a project over, to a member whose name may be in any case" {
   with_server(() => {
-    (team, di, _) = (Team(), sign_up("di"), sign_up("ed"))
-    Team { path, ann, cy, .. } = team
+    (team, di, _) = (Team.with_wrong_tests(), sign_up("di"), sign_up("ed"))
+    Team { path, manager: ann, cy, .. } = team
     for (caller, name, status) in [
       (ann, "ann", 204),
       (ann, "zed", 404),
@@ -121,13 +115,13 @@ test "only the manager hands a project over, to a member whose name may be in an
 
 test "a project counts toward the 100 of whoever manages it now" {
   with_server(() => {
-    (team, di, _) = (Team(), sign_up("di"), sign_up("ed"))
+    (team, di, _) = (Team.with_wrong_tests(), sign_up("di"), sign_up("ed"))
     own = List.filled_by(100, _ => new_project(di))
-    expect is_refused(name_manager(team.ann, team.path, "di"), 409, "too_many_projects")
-    expect manages(team.ann, team.path)
+    expect is_refused(name_manager(team.manager, team.path, "di"), 409, "too_many_projects")
+    expect manages(team.manager, team.path)
 
     for name in ["di", "ed"] { expect name_manager(di, own[0], name).status() == 204 }
-    _ = hand_to(team, di)
+    _ = team.hand_to(di)
     one_more = di.post("/projects", `{"name":"Pets","categories":["cat","dog"]}`)
     expect is_refused(one_more, 409, "too_many_projects")
   })
@@ -135,46 +129,46 @@ test "a project counts toward the 100 of whoever manages it now" {
 
 test "a manager keeps their other projects" {
   with_server(() => {
-    (team, di) = (Team(), sign_up("di"))
-    second = new_project(team.ann)
-    _ = hand_to(team, di)
-    expect manages(team.ann, second) and not manages(di, second)
+    (team, di) = (Team.with_wrong_tests(), sign_up("di"))
+    second = new_project(team.manager)
+    _ = team.hand_to(di)
+    expect manages(team.manager, second) and not manages(di, second)
     expect di.get(second).status() == 404
   })
 }
 
 test "a labeler can't be made the manager, even if they're below the floor" {
   with_server(() => {
-    team = Team()
+    team = Team.with_wrong_tests()
     at_first = team.everything()
     for name in ["bo", "cy", "CY"] {
-      expect is_refused(name_manager(team.ann, team.path, name), 409, "is_labeler")
+      expect is_refused(name_manager(team.manager, team.path, name), 409, "is_labeler")
     }
 
     expect team.everything() == at_first
 
     // That's only so of the project that they label for.
-    expect name_manager(team.ann, new_project(team.ann), "cy").status() == 204
+    expect name_manager(team.manager, new_project(team.manager), "cy").status() == 204
   })
 }
 
 test "a removed labeler can be made the manager, and can't label even once they've handed it on" {
   with_server(() => {
-    team = Team()
-    Team { path, ann, cy, .. } = team
+    team = Team.with_wrong_tests()
+    Team { path, manager: ann, cy, .. } = team
     expect team.upload([10]).status() == 200
     page = take_page(cy, path) else panic("there's work")
     expect ann.delete("{path}/labelers/cy").status() == 204
     at_first = team.everything()
 
-    under_cy = hand_to(team, cy)
+    under_cy = team.hand_to(cy)
     expect is_refused(cy.put("{path}/labelers/cy", ""), 409, "is_manager")
     expect cy.post("{path}/pages", "").status() == 404
     expect answer(cy, path, page, _ => "spam").status() == 404
     expect under_cy.everything() == at_first
     expect listed(cy, "managing") == [path] and listed(cy, "labeling") == []
 
-    _ = hand_to(under_cy, ann)
+    _ = under_cy.hand_to(ann)
     expect is_refused(ann.put("{path}/labelers/cy", ""), 409, "was_manager")
     expect answer(cy, path, page, _ => "spam").status() == 404
     expect team.everything() == at_first
@@ -184,13 +178,13 @@ test "a removed labeler can be made the manager, and can't label even once they'
 test "a former manager can't be added as a labeler, but can manage it again or label for others" {
   with_server(() => {
     (team, di, ed) = (Team.with_cheat(), sign_up("di"), sign_up("ed"))
-    Team { path, ann, .. } = team
+    Team { path, manager: ann, .. } = team
     at_first = team.everything()
-    under_di = hand_to(team, di)
+    under_di = team.hand_to(di)
     expect is_refused(di.put("{path}/labelers/ann", ""), 409, "was_manager")
     expect under_di.everything() == at_first and ann.post("{path}/pages", "").status() == 404
 
-    under_ed = hand_to(under_di, ed)
+    under_ed = under_di.hand_to(ed)
     kill()
     start([])
     for name in ["ann", "DI"] {
@@ -199,7 +193,7 @@ test "a former manager can't be added as a labeler, but can manage it again or l
 
     expect ed.put("{new_project(ed)}/labelers/ann", "").status() == 204
 
-    _ = hand_to(under_ed, ann)
+    _ = under_ed.hand_to(ann)
     expect is_refused(ann.put("{path}/labelers/ann", ""), 409, "is_manager")
     expect is_refused(ann.put("{path}/labelers/ed", ""), 409, "was_manager")
     expect team.everything() == at_first
@@ -208,8 +202,8 @@ test "a former manager can't be added as a labeler, but can manage it again or l
 
 test "a repeat under the same key gets the first reply, and hands nothing over again" {
   with_server(() => {
-    (team, di, ed) = (Team(), sign_up("di"), sign_up("ed"))
-    Team { path, ann, .. } = team
+    (team, di, ed) = (Team.with_wrong_tests(), sign_up("di"), sign_up("ed"))
+    Team { path, manager: ann, .. } = team
     keyed = ann.with_header("idempotency-key", "on leave")
     expect name_manager(keyed, path, "di").status() == 204
     expect name_manager(di, path, "ed").status() == 204
@@ -229,12 +223,12 @@ test "a repeat under the same key gets the first reply, and hands nothing over a
 
 test "a manager who named themselves gets the first reply too, and doesn't get the project back" {
   with_server(() => {
-    (team, di) = (Team(), sign_up("di"))
-    keyed = team.ann.with_header("idempotency-key", "still mine")
+    (team, di) = (Team.with_wrong_tests(), sign_up("di"))
+    keyed = team.manager.with_header("idempotency-key", "still mine")
     expect name_manager(keyed, team.path, "ann").status() == 204
-    _ = hand_to(team, di)
+    _ = team.hand_to(di)
     expect name_manager(keyed, team.path, "ann").status() == 204
-    expect manages(di, team.path) and not manages(team.ann, team.path)
+    expect manages(di, team.path) and not manages(team.manager, team.path)
   })
 }
 
@@ -247,8 +241,8 @@ fn race(first: fn() -> Reply, second: fn() -> Reply) -> List<Int> {
 
 test "of two handovers at once, just one is made" {
   with_server(() => {
-    (team, di, ed) = (Team(), sign_up("di"), sign_up("ed"))
-    Team { path, ann, .. } = team
+    (team, di, ed) = (Team.with_wrong_tests(), sign_up("di"), sign_up("ed"))
+    Team { path, manager: ann, .. } = team
     statuses = race(() => name_manager(ann, path, "di"), () => name_manager(ann, path, "ed"))
     expect statuses.sorted() == [204, 404]
     expect [manages(di, path), manages(ed, path)] == statuses.map(status => status == 204)
@@ -280,21 +274,21 @@ test "two managers can't both fill a member's last place" {
 
 test "answers that race with a handover are saved" {
   with_server(() => {
-    (team, di) = (Team(), sign_up("di"))
-    Team { path, ann, cy, .. } = team
+    (team, di) = (Team.with_wrong_tests(), sign_up("di"))
+    Team { path, manager: ann, cy, .. } = team
     expect team.upload([10]).status() == 200
     page = take_page(cy, path) else panic("there's work")
     statuses = race(() => name_manager(ann, path, "di"), () => answer(cy, path, page, _ => "spam"))
     expect statuses == [204, 204]
-    expect Team { ..team, ann: di }.exported(10) == "labeled spam spam 86.76 1"
+    expect Team { ..team, manager: di }.exported(10) == "labeled spam spam 86.76 1"
   })
 }
 
 // This runs many times, with a crash, a power loss or a disk fault at each write in turn.
 test "whatever fails, a project has one manager, and a handover can be sent again" {
   with_server(() => {
-    (team, di) = (Team(), sign_up("di"))
-    Team { path, ann, .. } = team
+    (team, di) = (Team.with_wrong_tests(), sign_up("di"))
+    Team { path, manager: ann, .. } = team
     at_first = team.everything()
     keyed = ann.with_header("idempotency-key", "on leave")
     reply = simulate(() => name_manager(keyed, path, "di"))
@@ -302,6 +296,6 @@ test "whatever fails, a project has one manager, and a handover can be sent agai
     expect manages(di, path) or reply.end is not :status(204)
 
     expect name_manager(keyed, path, "di").status() == 204
-    expect Team { ..team, ann: di }.everything() == at_first
+    expect Team { ..team, manager: di }.everything() == at_first
   })
 }

@@ -21,7 +21,7 @@ fn is_signed_in(member: TestClient) -> Bool {
 test "a new password ends all of a member's sessions, and the old one no longer logs in" {
   with_server(() => {
     team = Team.with_cheat()
-    (first, second) = (team.ann, log_in("ann"))
+    (first, second) = (team.manager, log_in("ann"))
     export = first.get("{team.path}/export").body
     expect is_refused(change_password(first, "not her password", new_password), 403, "bad_password")
     expect change_password(first, old_password, "short").status() == 400

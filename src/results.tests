@@ -118,11 +118,11 @@ test "a tie's best guess is the earlier category" {
 
 // Bo's `tests_left`, then Cy's, and the project's `out_of_tests`.
 fn tests_left(team: Team) -> (Int, Int, Int) {
-  listed = team.ann.get("{team.path}/labelers")
+  listed = team.manager.get("{team.path}/labelers")
   (
     listed.int_at("labelers.0.tests_left"),
     listed.int_at("labelers.1.tests_left"),
-    team.ann.get(team.path).int_at("out_of_tests"),
+    team.manager.get(team.path).int_at("out_of_tests"),
   )
 }
 
@@ -140,7 +140,7 @@ test "the reports say how many tests each labeler has left, and how many at work
     expect tests_left(team) == (0, 4, 0)
     team.reinstate("bo")
     expect tests_left(team) == (0, 4, 1)
-    expect team.ann.delete("{team.path}/labelers/bo").status() == 204
+    expect team.manager.delete("{team.path}/labelers/bo").status() == 204
     expect tests_left(team) == (0, 4, 0)
   })
 }

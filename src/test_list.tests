@@ -6,7 +6,7 @@ with scenarios
 
 test "tests are listed with the most mistakes first, and with everyone's votes" {
   with_server(() => {
-    team = Team()
+    team = Team.with_wrong_tests()
     listed = team.tests()
     expect ids(listed, "tests") == [8, 9, 5, 6, 7]
     for at, id in [8, 9, 5, 6, 7] {
@@ -21,7 +21,7 @@ test "tests are listed with the most mistakes first, and with everyone's votes" 
     }
 
     for labeler in [team.bo, team.cy] { expect labeler.get("{team.path}/tests").status() == 404 }
-    expect team.ann.delete("{team.path}/labelers/cy").status() == 204
+    expect team.manager.delete("{team.path}/labelers/cy").status() == 204
     expect team.tests().body == listed.body
   })
 }
@@ -32,7 +32,7 @@ test "what was said of a test is listed commonest first" {
     expect team.tests().json_at("tests.0")
       == `{"id":5,"text":"text 05","answer":"spam","votes":0,"mistakes":0,"said":[]}`
 
-    for labeler in [team.bo, hire(team.ann, team.path, "di")] {
+    for labeler in [team.bo, hire(team.manager, team.path, "di")] {
       _ = work_once(labeler, team.path, as_bo)
     }
 
