@@ -123,3 +123,59 @@ test "answers that race with it are saved or refused whole, and count only once 
     for item in 0..5 { expect team.exported(item) == "labeled spam spam 86.76 1" }
   })
 }
+
+test "a disqualified labeler can be handed the project only once they're removed, and can undo it" {
+  with_server(() => {
+    team = Team.with_cheat()
+    Team { path, manager: ann, bo, .. } = team
+    team.disqualify("bo")
+    expect "/projects/{bo.get("/projects").text_at("labeling.0.id")}" == path
+    expect is_refused(ann.put("{path}/manager/bo", ""), 409, "is_labeler")
+    expect ann.delete("{path}/labelers/bo").status() == 204
+    expect bo.post("{path}/pages", "").status() == 404
+
+    under_bo = team.hand_to(bo)
+    expect under_bo.standings()[0] == "bo disqualified 0/5"
+    expect bo.get("{path}/labelers").json_at("labelers.0.active") == "false"
+    for item in 0..5 {
+      expect under_bo.exported(item) == "needs_votes null null null 0"
+    }
+
+    under_bo.reinstate("bo")
+    expect under_bo.standings()[0] == "bo trusted 0/5"
+    expect bo.get("{path}/labelers").json_at("labelers.0.active") == "false"
+    for item in 0..5 { expect under_bo.exported(item) == "labeled ham ham 93.10 1" }
+  })
+}
+
+test "the vote limit is filled by the earliest voters who aren't disqualified" {
+  with_server(() => {
+    team = Team.with_cheat(vote_limit: 1)
+    team.disqualify("bo")
+    expect work_once(team.cy, team.path, _ => "spam").size == 10
+    for item in 0..5 { expect team.exported(item) == "labeled spam spam 86.76 1" }
+
+    team.reinstate("bo")
+    for item in 0..5 { expect team.exported(item) == "labeled ham ham 93.10 1" }
+
+    team.disqualify("cy")
+    for item in 0..5 { expect team.exported(item) == "labeled ham ham 93.10 1" }
+
+    team.reinstate("cy")
+    team.disqualify("bo")
+    for item in 0..5 { expect team.exported(item) == "labeled spam spam 86.76 1" }
+  })
+}
+
+test "a repeat under the same key disqualifies nobody again, even after a restart" {
+  with_server(() => {
+    team = Team.with_cheat()
+    keyed = team.manager.with_header("idempotency-key", "a cheat")
+    expect keyed.delete(team.votes_path("bo")).status() == 204
+    team.reinstate("bo")
+    kill()
+    start([])
+    expect keyed.delete(team.votes_path("bo")).status() == 204
+    expect team.standings()[0] == "bo trusted 0/5"
+  })
+}

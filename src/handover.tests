@@ -127,6 +127,15 @@ test "a project counts toward the 100 of whoever manages it now" {
   })
 }
 
+test "a labeler who has 100 projects is refused for those, and not for being a labeler" {
+  with_server(() => {
+    Team { path, manager: ann, cy, .. } = Team.with_cheat()
+    for _ in 0..100 { _ = new_project(cy) }
+    expect is_refused(name_manager(ann, path, "cy"), 409, "too_many_projects")
+    expect is_refused(name_manager(ann, path, "bo"), 409, "is_labeler")
+  })
+}
+
 test "a manager keeps their other projects" {
   with_server(() => {
     (team, di) = (Team.with_wrong_tests(), sign_up("di"))

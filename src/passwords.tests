@@ -40,6 +40,19 @@ test "a new password ends all of a member's sessions, and the old one no longer 
   })
 }
 
+test "a logout ends one session, and a change ends them all, even to the same password" {
+  with_server(() => {
+    (first, second, third) = (sign_up("di"), log_in("di"), log_in("di"))
+    expect first.post("/logout", "").status() == 204
+    expect not is_signed_in(first) and is_signed_in(second) and is_signed_in(third)
+
+    changed = change_password(second, password_of("di"), password_of("di"))
+    expect changed.status() == 200 and is_signed_in(as_user("di").with_login(changed, "token"))
+    expect not is_signed_in(second) and not is_signed_in(third)
+    expect try_to_log_in("di").status() == 200
+  })
+}
+
 test "a new password is refused just when it couldn't sign up, and a refusal changes nothing" {
   candidate = each<Text>(
     "",

@@ -1,7 +1,7 @@
 import server/scenarios { wait }
 import ./clients { answer, hire, take_page, with_server, work, work_once }
 import ./pets { mistake, truth, upload }
-import ./spam { Team }
+import ./spam { Team, texts }
 
 with scenarios
 
@@ -142,5 +142,34 @@ test "the reports say how many tests each labeler has left, and how many at work
     expect tests_left(team) == (0, 4, 1)
     expect team.manager.delete("{team.path}/labelers/bo").status() == 204
     expect tests_left(team) == (0, 4, 0)
+  })
+}
+
+test "the tests on a page are still left until its answers are accepted" {
+  with_server(() => {
+    team = Team.with_cheat()
+    expect team.upload([10, 11]).status() == 200
+    page = take_page(team.cy, team.path) else panic("there's work")
+    dealt = page.texts.sorted()
+    expect dealt.size == 4 and dealt[2..] == texts([10, 11])
+    expect dealt[..2].all(text => texts([5, 6, 7, 8, 9]).has(text))
+    expect tests_left(team) == (0, 5, 1)
+
+    refused = answer(team.cy, team.path, page, _ => "Spam")
+    expect refused.status() == 400 and refused.text_at("field") == "labels[0]"
+    expect answer(team.cy, team.path, page, _ => "spam").status() == 204
+    expect team.standings()[1] == "cy on_trial 0/2" and tests_left(team) == (0, 3, 1)
+  })
+}
+
+test "with every test withdrawn, only those at work are out of tests, and votes say nothing" {
+  with_server(() => {
+    team = Team.with_cheat()
+    for test in 5..10 { team.delete_answer(test) }
+    expect tests_left(team) == (0, 0, 1)
+    expect team.standings()[0] == "bo on_trial 0/0"
+    for item in 0..5 {
+      expect team.exported(item) == "needs_votes null spam 50.00 1"
+    }
   })
 }

@@ -1,6 +1,7 @@
 import server/scenarios
-import ./clients { hire, sign_up, with_server }
+import ./clients { Sent, hire, send_items, sign_up, with_server }
 import ./pets { new_project }
+import ./spam { Team }
 
 with scenarios
 
@@ -59,5 +60,24 @@ test "a labeler can't upload, and so can't probe for a test item" {
     (ann, project) = pets.set_up()
     bo = hire(ann, project, "bo")
     expect bo.post("{project}/items", `{"items":[{"text":"purrs"}]}`).status() == 404
+  })
+}
+
+test "an upload has 1 to 10,000 texts of up to 2,000 bytes, which are compared byte for byte" {
+  with_server(() => {
+    Team { path, manager, .. } = Team.with_cheat()
+    longest = "é".repeat(1_000)
+    bad_uploads: List<(List<Sent>, Str)> = [
+      ([], "items"),
+      (List.filled_by(10_001, i => Sent { text: "{i}" }), "items"),
+      ([Sent { text: "{longest}x" }], "items[0].text"),
+    ]
+    for (items, field) in bad_uploads {
+      refused = send_items(manager, path, items)
+      expect refused.status() == 400 and refused.text_at("field") == field
+    }
+
+    items = [longest, "Hello", "hello", "hello ", "Hello"].map(text => Sent { text })
+    expect send_items(manager, path, items).json_at("ids") == "[10,11,12,13,11]"
   })
 }
