@@ -1,13 +1,27 @@
-// Compares the whole server with a slow model, which keeps only a list of the votes and the
-// manager's current answers, and works everything out from those as README.md describes it.
+// Compares the whole server with a slow model, step by step. The model's `History` has the votes,
+// the manager's current answers, and who is removed or disqualified, and every report is worked out
+// afresh from those. `Model` adds the pages that are out, and who has managed the project.
+//
+// It follows README.md and NOTES.md, and shares no code or constant with the server on purpose.
 import json { Json }
-import random
-import server/scenarios { kill, start, wait }
+import random { Rng }
+import server/scenarios { TestClient, kill, start, wait }
 import ./clients { Given, answer, hire, is_refused, sign_up, take_page, with_server }
 import ./exact { Ballot, TestAnswer }
-import ./pets { is_test, mistake, new_project, truth, upload }
+import ./pets { is_test, mistake, truth }
 
-const terms = `{"min_confidence":80,"vote_limit":2,"accuracy_floor":60,"trial_tests":4}`
+with scenarios
+
+// The project's terms.
+const min_confidence = 80
+const vote_limit = 2
+const accuracy_floor = 60
+const trial_tests = 4
+
+// A confidence is rounded to two places, which moves it by up to this.
+const rounding = 0.005
+
+const page_size = 10
 const categories: List<Text> = ["cat", "dog", "fox"]
 const item_count = 14
 const test_count = 9
@@ -33,9 +47,9 @@ fn tests_of(history: History, who: Int) -> List<Said> {
 fn is_dropped(history: History, who: Int) -> Bool {
   if history.disqualified.has(who) { return true }
   tests = tests_of(history, who)
-  to_come = max(4 - tests.size, 0)
+  to_come = max(trial_tests - tests.size, 0)
   right = tests.count(said => said.label == history.answer(said.text))
-  F64(right + to_come) / F64(tests.size + to_come) < 0.6
+  F64(right + to_come) / F64(tests.size + to_come) < F64(accuracy_floor) / 100.0
 }
 
 fn is_at_work(history: History, who: Int) -> Bool {
@@ -51,6 +65,7 @@ fn tests_left(history: History, who: Int) -> Int {
   })
 }
 
+// The numbers here are those in README.md's formula, for three categories, and aren't terms.
 fn chance(history: History, vote: Said, category: Str) -> F64 {
   tests = tests_of(history, vote.who)
   right = tests.count(said => said.label == history.answer(said.text))
@@ -63,7 +78,7 @@ fn chance(history: History, vote: Said, category: Str) -> F64 {
 fn counted(history: History, text: Str) -> List<Said> {
   copy history.votes
     .filter(said => said.text == text and not is_dropped(history, said.who))
-    .first_items(2)
+    .first_items(vote_limit)
 }
 
 // The percentage chance that `text` is in `category`.
@@ -81,8 +96,9 @@ fn belief(history: History, text: Str, category: Str) -> F64 {
 
 fn status(history: History, text: Str) -> Str {
   if history.answers.has(text) { return "settled" }
-  if categories.any(category => belief(history, text, category) >= 79.995) { return "labeled" }
-  if counted(history, text).size < 2 { "needs_votes" } else { "at_vote_limit" }
+  convincing = F64(min_confidence) - rounding
+  if categories.any(category => belief(history, text, category) >= convincing) { return "labeled" }
+  if counted(history, text).size < vote_limit { "needs_votes" } else { "at_vote_limit" }
 }
 
 fn position(category: Str) -> Int {
@@ -121,8 +137,9 @@ fn expect_export(history: History, export: Export) {
     expect guess == best_guess(history, row.text)
     expect (row.confidence is none) == (row.status == "settled")
     confidence = row.confidence else continue
-    expect (belief(history, row.text, guess) - confidence).abs() < 0.00501
-    expect categories.all(other => belief(history, row.text, other) < confidence + 0.00501)
+    tolerance = rounding + 0.00001  // The rest is for the error in floats.
+    expect (belief(history, row.text, guess) - confidence).abs() < tolerance
+    expect categories.all(other => belief(history, row.text, other) < confidence + tolerance)
   }
 }
 
@@ -146,7 +163,7 @@ fn expect_scores(history: History, who: Int, scores: Scores) {
     "disqualified"
   } else if is_dropped(history, who) {
     "below_floor"
-  } else if tests.size < 4 {
+  } else if tests.size < trial_tests {
     "on_trial"
   } else {
     "trusted"
@@ -181,14 +198,14 @@ fn tests_listed(history: History) -> List<Listed> {
 
 fn tests_in_use(history: History) -> Int { test_texts().count(text => history.answers.has(text)) }
 
-fn expect_reports(history: History, ann: scenarios.TestClient, project: Str) {
-  expect_export(history, json.decode<Export>(ann.get("{project}/export").body))
-  expect json.decode<Tests>(ann.get("{project}/tests").body).tests == tests_listed(history)
-  for who, scores in json.decode<Labelers>(ann.get("{project}/labelers").body).labelers {
+fn expect_reports(history: History, manager: TestClient, project: Str) {
+  expect_export(history, json.decode<Export>(manager.get("{project}/export").body))
+  expect json.decode<Tests>(manager.get("{project}/tests").body).tests == tests_listed(history)
+  for who, scores in json.decode<Labelers>(manager.get("{project}/labelers").body).labelers {
     expect_scores(history, who, scores)
   }
 
-  progress = ann.get(project)
+  progress = manager.get(project)
   expect progress.int_at("out_of_tests")
     == [0, 1, 2].count(who => is_at_work(history, who) and tests_left(history, who) == 0)
   expect progress.int_at("items.tests") == tests_in_use(history)
@@ -269,16 +286,17 @@ fn Model.share(self, who: Int) -> Int {
 // The fewest and the most tests that this labeler's next page may have.
 fn Model.tests_due(self, who: Int, on_offer: Int) -> (Int, Int) {
   answered = tests_of(@history, who).size
-  if answered < 4 {
-    return (min(4 - answered, on_offer), min(4 - answered, on_offer))
+  if answered < trial_tests {
+    due = min(trial_tests - answered, on_offer)
+    return (due, due)
   }
 
   left = tests_in_use(@history) - answered
   if left == 0 { return (0, 0) }
-  if left > answered or left >= @share(who).ceil_div(9) { (1, 1) } else { (0, 1) }
+  if left > answered or left >= @share(who).ceil_div(page_size - 1) { (1, 1) } else { (0, 1) }
 }
 
-fn Model.ask(edit self, who: Int, labeler: scenarios.TestClient, project: Str) -> Given? {
+fn Model.ask(edit self, who: Int, labeler: TestClient, project: Str) -> Given? {
   if @history.removed.has(who) {
     expect labeler.post("{project}/pages", "").status() == 404
     return none
@@ -289,7 +307,7 @@ fn Model.ask(edit self, who: Int, labeler: scenarios.TestClient, project: Str) -
     return none
   }
 
-  if not @pages.has(who) and tests_in_use(@history) < 4 {
+  if not @pages.has(who) and tests_in_use(@history) < trial_tests {
     expect labeler.post("{project}/pages", "").text_at("error") == "not_ready"
     return none
   }
@@ -305,24 +323,24 @@ fn Model.ask(edit self, who: Int, labeler: scenarios.TestClient, project: Str) -
   page = try given
   expect page.texts.all(text => @may_be_given(who, text))
   (tests, (fewest, most)) = (page.texts.count(text => is_test(text)), @tests_due(who, on_offer))
-  expect fewest <= tests <= most and page.texts.size == min(10, on_offer + tests)
+  expect fewest <= tests <= most and page.texts.size == min(page_size, on_offer + tests)
   @pages[who] = page
   @holders.add(who)
   page
 }
 
-fn Model.change(edit self, id: ItemId, animal: Animal?, ann: scenarios.TestClient, project: Str) {
+fn Model.change(edit self, id: ItemId, animal: Animal?, manager: TestClient, project: Str) {
   (path, text) = ("{project}/items/{id}/answer", (real_texts() + test_texts())[id])
   if animal is some(answer) {
-    expect ann.put(path, json.object().put("answer", answer.name).finish()).status() == 204
+    expect manager.put(path, json.object().put("answer", answer.name).finish()).status() == 204
     @history.answers[text] = answer.name
   } else {
-    expect ann.delete(path).status() == 204
+    expect manager.delete(path).status() == 204
     _ = @history.answers.swap_remove(text)
   }
 }
 
-fn Model.add(edit self, who: Who, manager: scenarios.TestClient, project: Str) {
+fn Model.add(edit self, who: Who, manager: TestClient, project: Str) {
   reply = manager.put("{project}/labelers/{labeler_names[who]}", "")
   if labeler_names[who] == @manager.name {
     expect reply.text_at("error") == "is_manager"
@@ -335,13 +353,7 @@ fn Model.add(edit self, who: Who, manager: scenarios.TestClient, project: Str) {
 }
 
 // Bo is the only Member who is a labeler.
-fn Model.hand_over(
-  edit self,
-  from: Member,
-  to: Member,
-  caller: scenarios.TestClient,
-  project: Str,
-) {
+fn Model.hand_over(edit self, from: Member, to: Member, caller: TestClient, project: Str) {
   is_labeler = to is :bo and not @history.removed.has(0)
   status = if from != @manager { 404 } else if is_labeler { 409 } else { 204 }
   expect caller.put("{project}/manager/{to.name}", "").status() == status
@@ -353,11 +365,18 @@ fn Model.hand_over(
   expect caller.get(project).status() == if from == @manager { 200 } else { 404 }
 }
 
+fn terms() -> Text {
+  json.object()
+    .put("min_confidence", min_confidence)
+    .put("vote_limit", vote_limit)
+    .put("accuracy_floor", accuracy_floor)
+    .put("trial_tests", trial_tests)
+    .finish()
+}
+
 fn expect_agreement(steps: [Step]) {
   with_server(() => {
-    ann = sign_up("ann")
-    project = new_project(ann, terms)
-    upload(ann, project, items: item_count, tests: test_count)
+    (ann, project) = pets.set_up(item_count, test_count, terms())
     team = labeler_names.map(name => hire(ann, project, name))
     members = Map.of([ann, team[0], sign_up("ed"), sign_up("flo")], one => (copy one.name, one))
     var model = Model {
@@ -409,92 +428,84 @@ fn expect_agreement(steps: [Step]) {
   })
 }
 
-test "pages and reports agree with a plain model" (steps: List<Step>) with scenarios {
+test "pages and reports agree with a plain model" (steps: List<Step>) {
   set_time_limit(120s)
   expect_agreement(steps)
 }
 
-// Generated runs are short, and seldom get as far as a late vote on an item that's at its limit.
-test "long runs agree with a plain model" with scenarios {
-  set_time_limit(120s)
-  var rng = random.new(each(0..40))
-  expect_agreement(List.filled_by(40, _ => {
-    who = rng.below(3)
-    match rng.below(10) {
-      0..=2 => Step.ask(who)
-      3..=4 => :let_holds_end
-      5..=6 => :work(who, :careful)
-      7..=8 => :work(who, :calls_foxes_dogs)
-      else => :work(who, :careless)
-    }
+// Generated runs are short, and seldom get as far as a late vote on an item that's at its limit. So
+// each test below has long ones, with its own mix of steps. `next_step` is given a labeler at
+// random.
+fn expect_long_run(seed: Int, step_count: Size, next_step: fn(edit Rng, Who) -> Step) {
+  var rng = random.new(seed)
+  expect_agreement(List.filled_by(step_count, _ => {
+    who = rng.below(labeler_names.size)
+    next_step(edit rng, who)
   }))
+}
+
+test "long runs agree with a plain model" {
+  set_time_limit(120s)
+  expect_long_run(seed: each(0..40), step_count: 40, (rng, who) => match rng.below(10) {
+    0..=2 => :ask(who)
+    3..=4 => :let_holds_end
+    5..=6 => :work(who, :careful)
+    7..=8 => :work(who, :calls_foxes_dogs)
+    else => :work(who, :careless)
+  })
 }
 
 // Most of the changes are to tests, so that labelers often fall and come back with a page out. The
 // likelier a change is to be a DELETE, the likelier the project is to run short of tests.
-test "long runs in which the manager keeps changing answers agree with a plain model"
-    with scenarios {
+test "long runs in which the manager keeps changing answers agree with a plain model" {
   set_time_limit(120s)
   seed = each(0..30)
-  var rng = random.new(seed)
-  expect_agreement(List.filled_by(50, _ => {
-    who = rng.below(3)
+  expect_long_run(seed, step_count: 50, (rng, who) => {
     animal: Animal? = if rng.below(4) <= seed % 3 { none } else { Animal.all[rng.below(3)] }
     match rng.below(12) {
-      0..=2 => Step.ask(who)
+      0..=2 => :ask(who)
       3 => :let_holds_end
       4..=5 => :work(who, :careful)
       6 => :work(who, :calls_foxes_dogs)
       7 => :change(rng.below(item_count), animal)
       else => :change(item_count + rng.below(test_count), animal)
     }
-  }))
+  })
 }
 
-test "long runs in which the project keeps changing hands agree with a plain model" with scenarios {
+test "long runs in which the project keeps changing hands agree with a plain model" {
   set_time_limit(120s)
-  var rng = random.new(each(0..10))
-  expect_agreement(List.filled_by(50, _ => {
-    who = rng.below(3)
-    match rng.below(12) {
-      0..=1 => Step.ask(who)
-      2 => :work(who, :careful)
-      3 => :work(who, :calls_foxes_dogs)
-      4 => :change(rng.below(item_count + test_count), Animal.all[rng.below(3)])
-      else => :hand_over(Member.all[rng.below(4)], Member.all[rng.below(4)])
-    }
-  }))
+  expect_long_run(seed: each(0..10), step_count: 50, (rng, who) => match rng.below(12) {
+    0..=1 => :ask(who)
+    2 => :work(who, :careful)
+    3 => :work(who, :calls_foxes_dogs)
+    4 => :change(rng.below(item_count + test_count), Animal.all[rng.below(3)])
+    else => :hand_over(Member.all[rng.below(4)], Member.all[rng.below(4)])
+  })
 }
 
-test "long runs in which labelers are disqualified, removed and brought back agree with a plain model"
-    with scenarios {
+test "long runs in which labelers are disqualified, removed and brought back agree with a plain model" {
   set_time_limit(120s)
-  var rng = random.new(each(0..20))
-  expect_agreement(List.filled_by(60, _ => {
-    who = rng.below(3)
-    match rng.below(20) {
-      0..=2 => Step.ask(who)
-      3..=5 => :work(who, :careful)
-      6 => :work(who, :calls_foxes_dogs)
-      7..=8 => :disqualify(who)
-      9..=11 => :reinstate(who)
-      12 => :remove(who)
-      13..=14 => :add(who)
-      15..=16 => :change(item_count + rng.below(test_count), Animal.all.get(rng.below(4)))
-      else => :hand_over(Member.all[rng.below(2)], Member.all[rng.below(2)])
-    }
-  }))
+  expect_long_run(seed: each(0..20), step_count: 60, (rng, who) => match rng.below(20) {
+    0..=2 => :ask(who)
+    3..=5 => :work(who, :careful)
+    6 => :work(who, :calls_foxes_dogs)
+    7..=8 => :disqualify(who)
+    9..=11 => :reinstate(who)
+    12 => :remove(who)
+    13..=14 => :add(who)
+    15..=16 => :change(item_count + rng.below(test_count), Animal.all.get(rng.below(4)))
+    else => :hand_over(Member.all[rng.below(2)], Member.all[rng.below(2)])
+  })
 }
 
-test "long runs in which a labeler is promoted and hands the project on agree with a plain model"
-    with scenarios {
+test "long runs in which a labeler is promoted and hands the project on agree with a plain model" {
   set_time_limit(120s)
-  var rng = random.new(each(0..10))
-  expect_agreement(List.filled_by(40, _ => match rng.below(12) {
-    0 => Step.work(0, :careful)
+  expect_long_run(seed: each(0..10), step_count: 40, (rng, _) => match rng.below(12) {
+    0 => :work(0, :careful)
     1..=2 => :remove(0)
     3..=4 => :add(0)
     5 => :restart
     else => :hand_over(Member.all[rng.below(3)], Member.all[rng.below(3)])
-  }))
+  })
 }
