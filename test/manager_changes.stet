@@ -1,11 +1,9 @@
 // Times the manager's changes in the largest project: 20,000 texts in 50 categories, with a test
 // that all of its 200 labelers have voted on. They include a disqualification and a handover.
-import exec
 import json { Json }
 import web
-import ./built { Created, NewItem, Page, sign_up, start }
+import ./helpers/built { NewItem, hire, item_count, sign_up, work_once }
 
-const item_count = 20_000
 const labeler_count = 200
 
 data Scores { tests: Int, mistakes: Int }
@@ -15,13 +13,6 @@ data Labelers is Json { labelers: List<Scores> }
 // The first five are the tests, so each labeler's first page has them all.
 fn new_item(number: Int) -> NewItem {
   NewItem { text: "{number} ".pad_end(2_000, 'x'), answer: if number < 5 { "c0" } else { none } }
-}
-
-fn answer_a_page(labeler: web.Client, id: Str) {
-  page =
-    json.decode<Page>(labeler.request("/projects/{id}/pages", web.Request { method: "POST" }).body)
-  labels = json.object().put("labels", List.filled(page.texts.size, "c0")).finish()
-  _ = labeler.post("/projects/{id}/pages/{page.id}/labels", :json(labels))
 }
 
 fn change(manager: web.Client, id: Str, number: Int, answer: Str?) {
@@ -55,22 +46,13 @@ fn check_out_of_tests(manager: web.Client, id: Str, expected: Int) {
 }
 
 fn main() {
-  var server = start()
+  var server = built.start()
   manager = sign_up("ann")
-  project = json.object().put("name", "Large").put("categories", List.filled_by(50, i => "c{i}"))
-  id = manager.post_json<Created>(
-    "/projects",
-    project.object("terms", json.object().put("trial_tests", 5)).finish(),
-  ).id
-  for from in 0..item_count by 10_000 {
-    items = json.object().put("items", List.filled_by(10_000, i => new_item(from + i))).finish()
-    _ = manager.post("/projects/{id}/items", :json(items))
-  }
-
+  id = built.create_full_project(manager, category_count: 50, new_item, terms: `{"trial_tests":5}`)
   for i in 0..labeler_count {
-    labeler = sign_up("labeler{i}")
-    _ = manager.request("/projects/{id}/labelers/labeler{i}", web.Request { method: "PUT" })
-    answer_a_page(labeler, id)
+    if work_once(hire(manager, id, "labeler{i}"), id, _ => "c0") is none {
+      panic("there was no work")
+    }
   }
 
   change(manager, id, 0, "c49")
@@ -82,13 +64,13 @@ fn main() {
   successor = sign_up("di")
   send_quickly(manager, "/projects/{id}/manager/di", web.Request { method: "PUT" })
 
-  _ = exec.stop(server, :kill, 0s)
-  server = start()
+  built.kill(server)
+  server = built.start()
   check_scores(successor, id, Scores { tests: 4, mistakes: 1 })
   check_out_of_tests(successor, id, labeler_count - 1)
   send_quickly(successor, votes, web.Request { method: "PUT" })
   check_out_of_tests(successor, id, labeler_count)
   change(successor, id, 1, "c2")
   check_scores(successor, id, Scores { tests: 5, mistakes: 2 })
-  if exec.stop(server, :term, 10s) is not :exited(0) { panic("the server didn't stop cleanly") }
+  built.stop(server)
 }
