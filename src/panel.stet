@@ -24,16 +24,13 @@ pub type Panel {
   chances: Map<Text, List<List<F64>>>,
 }
 
+// `cards` has just the labelers whose votes count, as `State.panel` finds them.
 pub fn Panel.new(terms: Terms, category_count: Size, cards: Map<Text, Scorecard>) -> Panel {
   claim result.terms == terms
-  claim every labeler: Text {
-    result.has(labeler) == (cards.get(labeler) is some(card) and not card.is_below_floor(terms))
-  }
+  claim every labeler: Text { result.has(labeler) == cards.has(labeler) }
 
   var chances = Map<Text, List<List<F64>>>()
-  for labeler, card in cards {
-    if not card.is_below_floor(terms) { chances[labeler] = card.chances() }
-  }
+  for labeler, card in cards { chances[labeler] = card.chances() }
 
   Panel { terms, category_count, chances }
 }

@@ -1,6 +1,7 @@
 import big { Nat }
 import random
 import ./exact { Ballot, TestAnswer, times }
+import ./state { Labeler, Project, State }
 
 const cat = 0
 const dog = 1
@@ -17,15 +18,31 @@ fn card_from(counts: [[Int; 3]; 3]) -> Scorecard {
   card
 }
 
+// The panel of a project whose labelers have these scorecards, which leaves out those who are
+// dropped.
+fn panel_of(terms: Terms, cards: [(Text, Scorecard)]) -> Panel {
+  var state = State {}
+  for (name, card) in cards {
+    state.labelers.insert(("pets", name), Labeler { name, card })
+  }
+
+  state.panel("pets", Project {
+    manager: "ann",
+    name: "Pets",
+    categories: ["cat", "dog", "fox"],
+    terms,
+  })
+}
+
 fn example(terms: Terms = Terms {}) -> Panel {
   fair = card_from([[8, 1, 1], [1, 8, 1], [1, 1, 8]])
-  Panel(terms, 3, Map.of_pairs([
+  panel_of(terms, [
     ("expert", card_from([[30, 0, 0], [0, 30, 0], [0, 0, 30]])),
     ("fair", fair),
     ("fair too", fair),
     ("calls foxes dogs", card_from([[30, 0, 0], [0, 30, 0], [0, 20, 10]])),
     ("dropped", card_from([[2, 4, 4], [4, 2, 4], [4, 4, 2]])),
-  ]))
+  ])
 }
 
 fn votes_of(pairs: [(Str, Category)]) -> List<Vote> {
@@ -160,17 +177,17 @@ fn simulated_answer(edit rng: random.Rng, labeler: Int, truth: Category) -> Cate
 }
 
 test "labels that are called 95% sure are right that often, for half of the vote limit" {
-  var rng = random.new(each(0..5)), cards = Map<Text, Scorecard>()
+  var rng = random.new(each(0..5)), cards = List<(Text, Scorecard)>()
   for labeler in 0..5 {
     var card = Scorecard(3)
     for i in 0..60 {
       card.record(i % 3, simulated_answer(edit rng, labeler, i % 3))
     }
 
-    cards["{labeler}"] = card
+    cards.push(("{labeler}", card))
   }
 
-  panel = Panel(Terms {}, 3, cards)
+  panel = panel_of(Terms {}, cards)
   var labeled = 0, right = 0, votes_spent = 0
   for item in 0..3000 {
     truth = rng.below(3)

@@ -38,6 +38,7 @@ pub data Labeler {
 }
 
 // Whether their votes are left out, and they're refused work. Being removed does only the second.
+// All of the code asks this. Claims and rules spell it out again, so that they can check it.
 pub fn Labeler.is_dropped(self, terms: Terms) -> Bool {
   @is_disqualified or @card.is_below_floor(terms)
 }
@@ -117,18 +118,22 @@ pub fn State.panel(self, project_id: Str, project: Project) -> Panel {
   for at, (key, labeler) in rows {
     invariant every member, card in cards {
       @labelers.row((project_id, member)) is some(row)
-        and not row.is_disqualified
+        and not row.is_dropped(project.terms)
         and identical(row.card, card)
     }
 
-    invariant every i in 0..at { rows[i].1.is_disqualified or cards.has(rows[i].0.1) }
+    invariant every i in 0..at {
+      rows[i].1.is_dropped(project.terms) or cards.has(rows[i].0.1)
+    }
 
-    if not labeler.is_disqualified { cards[key.1] = labeler.card }
+    if not labeler.is_dropped(project.terms) { cards[key.1] = labeler.card }
   }
 
   Panel(project.terms, project.categories.size, cards)
 }
 
+// This is for rules and claims, and routes use `access.as_labeler`. It doesn't call
+// `Labeler.is_dropped`, or a slip there would be in its check too.
 pub fn State.may_vote(self, user_id: Str, project_id: Str) -> Bool {
   @projects.get(project_id) is some(project)
     and @labelers.get((project_id, user_id)) is some(labeler)
