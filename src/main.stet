@@ -11,6 +11,7 @@ import server/members
 import server/saved_state
 import ./access { JoinCode }
 import ./accounts
+import ./answers
 import ./corrections
 import ./handover
 import ./labelers
@@ -29,6 +30,7 @@ fn add_routes(edit router: http.Router<Text>) {
   labelers.add_routes(edit router)
   uploads.add_routes(edit router)
   pages.add_routes(edit router)
+  answers.add_routes(edit router)
   results.add_routes(edit router)
   test_list.add_routes(edit router)
   corrections.add_routes(edit router)

@@ -5,8 +5,9 @@
 // whether they're disqualified. Refusals are compared too.
 import error
 import server/http { Response }
+import ./answers { Answers }
 import ./dealing
-import ./pages { Answers, Fresh }
+import ./pages { Fresh }
 import ./scorecard { Scorecard }
 import ./state { State }
 
@@ -27,7 +28,7 @@ fn copy_all_but_secrets(edit other: State, one: State, user_id: Str, id: Str, sc
 }
 
 fn answer(edit state: State, user_id: Str, id: Str, page_id: Str, sent: Answers) -> Outcome {
-  response = pages.take_answers(edit state, user_id, id, page_id, sent) catch refusal {
+  response = answers.take_answers(edit state, user_id, id, page_id, sent) catch refusal {
     return :refused(refusal)
   }
 
