@@ -1,79 +1,7 @@
-// Chooses the items for a labeler's next page, and hides tests among them.
+// Draws a page's items at random, and hides its tests among them. It knows only their numbers.
 import random { Rng }
-import ./scorecard { Scorecard }
-import ./terms { Terms }
 
 pub const page_size = 10
-
-// The tests that a labeler hasn't answered, and their share of the real items that are left.
-pub data Remaining { tests: Size, share: Size }
-
-// A new labeler gets many tests, so that they're soon measured. Then they get one on each page,
-// until half of the tests are gone. The rest are spread over their share of the work, so that
-// there's no long stretch at the end in which it's safe to stop trying.
-pub fn tests_wanted(terms: Terms, card: Scorecard, remaining: Remaining, edit rng: Rng) -> Size {
-  claim result <= remaining.tests
-  claim if card.answered < terms.trial_tests {
-    result == min(min(terms.trial_tests - card.answered, 5), remaining.tests)
-  } else {
-    result <= 1
-  }
-
-  // A page goes without a test only once half of them are used, and there are too few for the rest
-  // of the work.
-  claim if result == 0 and remaining.tests > 0 {
-    remaining.tests <= card.answered and 9 * remaining.tests < remaining.share
-  }
-
-  if card.is_on_trial(terms) {
-    return min(min(terms.trial_tests - card.answered, page_size / 2), remaining.tests)
-  }
-
-  if remaining.tests > card.answered { return 1 }
-  pages_left = max(remaining.share.ceil_div(page_size - 1), 1)
-  if rng.below(pages_left) < remaining.tests { 1 } else { 0 }
-}
-
-// How many of the items that are open to a labeler they're likely to be given. An item often takes
-// a second vote, but never from the same person. Nobody is at work until a page has been answered.
-pub fn share(open_items: Size, at_work: Size) -> Size {
-  claim result <= open_items
-  claim if at_work <= 2 {
-    result == open_items
-  } else {
-    (result - 1) * at_work < 2 * open_items <= result * at_work
-  }
-
-  if at_work <= 2 { open_items } else { (2 * open_items).ceil_div(at_work) }
-}
-
-// To judge every item would make a page several times slower.
-const sample_size = 200
-
-// A real item that a labeler hasn't voted on is open if it needs votes. Otherwise it's settled,
-// whether by its votes or by the manager.
-pub type Need = open | settled | test_or_voted_on
-
-// Estimates how many are open, of the `unseen` real items that a labeler hasn't voted on. It's
-// exact if they all are, or if the whole project fits in the sample.
-//
-// The sample's size is fixed. If it grew until it had enough open items, a long wait would mean a
-// low estimate, and so a likelier test.
-pub fn estimate_open(
-  item_count: Size,
-  unseen: Size,
-  edit rng: Rng,
-  need_of: pure fn(Int) -> Need,
-) -> Size {
-  numbers = List.filled_by(item_count, number => number)
-  needs = rng.sample(numbers, sample_size).map(number => need_of(number))
-  open = needs.count(need => need is :open)
-  settled = needs.count(need => need is :settled)
-
-  // This scales up with one imaginary open item, and then takes it off. Otherwise a sample that
-  // missed the last few would say that there's no work left, and use up the tests too soon.
-  ((unseen + 1) * (open + 1)).ceil_div(open + settled + 1) - 1
-}
 
 // What an item could be on this labeler's page.
 pub type Use = test | real | neither

@@ -1,7 +1,7 @@
 // An item's kind and its votes. Its text is stored apart, so that the code that shows a text to a
 // labeler has nothing else in hand.
 import server/store
-import ./panel { Vote }
+import ./panel { Panel, Vote }
 import ./terms { Category }
 
 pub type ItemText = Text
@@ -65,6 +65,10 @@ pub fn Item.set_answer(edit self, answer: Category?) {
     (false, some(category)) => :test(category)
     (false, none) => :withdrawn
   }
+}
+
+pub fn Item.needs_votes(self, panel: Panel) -> Bool {
+  @kind is :unsettled and panel.judge(@votes).status is :needs_votes
 }
 
 pub fn Item.has_vote_by(self, labeler: Str) -> Bool { @votes.any(vote => vote.labeler == labeler) }

@@ -6,9 +6,10 @@ import server/http { Request, Response, SignedIn }
 import server/rules
 import server/verbs { Verbs }
 import ./access { Labeling }
-import ./dealing { Need, Remaining, Use }
+import ./dealing { Use }
 import ./item { Item }
 import ./panel { Panel }
+import ./schedule
 import ./state { database, Page, State }
 import ./terms { Categories, Terms }
 
@@ -65,7 +66,7 @@ pub fn give_page(edit state: State, user_id: Str, id: Str, fresh: Fresh) -> Resp
 
   var rng = random.new(fresh.draw_seed)
   numbers = choose_items(state, labeling, fresh.now, edit rng, fresh.order_seed, panel => {
-    tests_due(state, labeling, panel, fresh.schedule_seed)
+    schedule.tests_due(state, labeling, panel, fresh.schedule_seed)
   })
 
   if numbers.is_empty() { return http.empty(204) }
@@ -177,45 +178,6 @@ fn choose_items(
   page
 }
 
-// The share is found even if this page doesn't depend on it. Otherwise the wait would tell a
-// labeler that they're sure of a test, or have none left.
-fn tests_due(state: State, labeling: Labeling, panel: Panel, seed: Int) -> Size {
-  var rng = random.new(seed)
-  (id, terms, labeler) = (labeling.id, labeling.project.terms, labeling.labeler)
-  item_count = state.items.count_under(id)
-  test_count = state.items.count_by(it => it.tests, id)
-  real_count = item_count - test_count - state.items.count_by(it => it.withdrawn, id)
-  unseen = real_count - labeler.real_votes
-  open_items = dealing.estimate_open(item_count, unseen, edit rng, number => {
-    need_for(labeling.member, state.item(id, number), panel)
-  })
-
-  remaining = Remaining {
-    tests: state.tests_left(id, labeler),
-    share: dealing.share(open_items, count_at_work(state, id, terms)),
-  }
-
-  dealing.tests_wanted(terms, labeler.card, remaining, edit rng)
-}
-
-fn need_for(member: Str, item: Item, panel: Panel) -> Need {
-  if not item.is_real() or item.has_vote_by(member) { return :test_or_voted_on }
-  if needs_votes(item, panel) { :open } else { :settled }
-}
-
-fn needs_votes(item: Item, panel: Panel) -> Bool {
-  item.kind is :unsettled and panel.judge(item.votes).status is :needs_votes
-}
-
-fn count_at_work(state: State, project_id: Str, terms: Terms) -> Size {
-  var count: Size = 0
-  for row in state.labelers.all().under(project_id) {
-    if row.value().is_at_work(terms) { count += 1 }
-  }
-
-  count
-}
-
 fn test_numbers(state: State, project_id: Str) -> Set<Int> {
   claim every number: Int {
     result.has(number) == (state.items.row((project_id, number))?.is_test() == true)
@@ -239,7 +201,7 @@ fn use_for(member: Str, item: Item, is_held: Bool, panel: Panel) -> Use {
 
   if item.has_vote_by(member) { return :neither }
   if item.is_test() { return :test }
-  if not is_held and needs_votes(item, panel) { :real } else { :neither }
+  if not is_held and item.needs_votes(panel) { :real } else { :neither }
 }
 
 spec fn is_on_hold(state: State, project_id: Str, terms: Terms, number: Int, now: Moment) -> Bool {

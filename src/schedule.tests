@@ -1,5 +1,8 @@
-// Tests of how many tests each labeler meets, and when, over the whole of a project.
+// Tests of how many tests each labeler meets, and when: first of each calculation, then over the
+// whole of a project, and last for one page in a given state.
 import json { Json }
+import sim
+import tasks
 import server/scenarios { TestClient }
 import ./clients { hire, with_server, work_once }
 import ./item { Item }
@@ -11,6 +14,79 @@ import ./state { Labeler, Page, Project, State }
 import ./terms { Category, Terms }
 
 with scenarios
+
+// Returns how many tests are on each page of someone who labels every item by themselves.
+fn tests_by_page(start: Remaining, seed: Int) -> List<Int> {
+  var rng = random.new(seed), card = Scorecard(2), remaining = start, pages = List<Int>()
+  while remaining.share > 0 {
+    tests = tests_wanted(Terms {}, card, remaining, edit rng)
+    for _ in 0..tests { card.record(0, 0) }
+    remaining.tests -= tests
+    remaining.share -= min(10 - tests, remaining.share)
+    pages.push(tests)
+  }
+
+  pages
+}
+
+test "tests come thickly at first, and last to the end of the work" {
+  pages = tests_by_page(Remaining { tests: 100, share: 5000 }, each(0..20))
+  expect pages[..2] == [5, 5] and pages[2..42].all(tests => tests == 1)
+  expect pages.last_items(100).sum() > 0 and pages.sum() >= 95
+}
+
+expect share(900, at_work: 10) == 180 and share(900, at_work: 5) == 360
+expect share(900, at_work: 2) == 900 and share(900, at_work: 1) == 900
+expect share(1, at_work: 200) == 1
+
+fn estimate(needs: [Need], seed: Int) -> Size {
+  var rng = random.new(seed)
+  unseen = needs.count(need => need is not :test_or_voted_on)
+  estimate_open(needs.size, unseen, edit rng, number => needs[number])
+}
+
+test "the open items of a project of up to 200 texts are counted exactly" (
+  drawn: List<Need>,
+  seed: Int,
+) {
+  needs = drawn.first_items(200)
+  expect estimate(needs, seed) == needs.count(need => need is :open)
+}
+
+test "the open items of a large project are counted exactly if none is closed" (seed: Int) {
+  open = each(1, 900, 20_000)
+  needs = List.filled(20_000 - open, Need.test_or_voted_on) + List.filled(open, Need.open)
+  expect estimate(needs, seed) == open
+}
+
+// The chance of a test is inversely as the estimate, so that's what has to be right on average.
+test "a late upload to a finished project is tested at about the right rate" {
+  open = each(300, 900, 10_000)
+  needs = List.filled(20_000 - open, Need.closed) + List.filled(open, Need.open)
+  percent = List.filled_by(1_000, seed => 100 * open / estimate(needs, seed)).sum() / 1_000
+  expect 90 <= percent <= 110
+}
+
+test "an estimate looks at the same items, whatever it finds" (seed: Int) {
+  sim.allow_panics(64)
+  for trap in 0..1_000 by 50 {
+    looks = [Need.open, :closed, :test_or_voted_on].map(need => {
+      tasks.isolated(() => {
+        var rng = random.new(seed)
+        _ = estimate_open(1_000, 1_000, edit rng, number => {
+          if number == trap { panic("looked at") }
+          need
+        })
+
+        false
+      }) catch _ {
+        true
+      }
+    })
+
+    expect looks[0] == looks[1] and looks[1] == looks[2]
+  }
+}
 
 const cats_and_dogs: List<Text> = ["cat", "dog"]
 
