@@ -22,20 +22,23 @@ fn time_answer(labeler: TestClient, project: Str, disk_delay: Duration) -> Durat
   wait
 }
 
-test "the wait doesn't show that answers took longer to save, whatever the cause" {
+// A simulated save takes 2 ms. So a delay of 1 ms is hidden, and one of 2 ms takes it 1 ms too far.
+test "the wait shows only as much of a save as goes past 3 ms, whatever the cause" {
   set_time_limit(120s)
   sim.set_max_delay(0ms)  // Otherwise the disk's own 2 ms a call makes every save a slow one.
-  delay = each(1ms, 2ms)
+  (delay, shown) = each((1ms, 0ms), (2ms, 1ms))
   with_server(() => {
-    (ann, project) = pets.set_up(items: 2_400, tests: 20)
+    (ann, project) = pets.set_up(items: 4_800, tests: 20)
     bo = hire(ann, project, "bo")
-    waits =
-      List.filled_by(120, _ => (time_answer(bo, project, delay), time_answer(bo, project, 0s)))
+    waits = List.filled_by(
+      240,
+      _ => (time_answer(bo, project, delay) - shown, time_answer(bo, project, 0s)),
+    )
     slower = waits.sum(((delayed, _)) => waits.count(((_, usual)) => delayed > usual))
     quicker = waits.sum(((delayed, _)) => waits.count(((_, usual)) => delayed < usual))
 
     // Five standard deviations either way. Simulated waits are whole milliseconds, so many tie.
-    expect 30 <= 50 + 50 * (slower - quicker) / (120 * 120) <= 70
+    expect 37 <= 50 + 50 * (slower - quicker) / (240 * 240) <= 63
   })
 }
 
