@@ -8,6 +8,37 @@ import ./item { Item }
 import ./panel { Panel }
 import ./state { State }
 
+// Whether a new page would have anything on it. The items that need votes are often all in one
+// upload, so this looks in a random order, and meets one sooner. The answer is the same for any
+// seed.
+pub fn has_real_work(state: State, labeling: Labeling, now: Moment, seed: Int) -> Bool {
+  claim fails
+    == (state.items.count_by(it => it.tests, labeling.id) < labeling.project.terms.trial_tests)
+
+  // A labeler is never sent away while a free item needs their vote.
+  claim if succeeds and not result {
+    every number in 0..state.items.count_under(labeling.id) {
+      if state.items.row((labeling.id, number)) is some(item)
+          and item.kind is :unsettled
+          and not item.has_vote_by(labeling.member)
+          and not is_on_hold(state, labeling.id, labeling.project.terms, number, now) {
+        state.panel(labeling.id, labeling.project).judge(item.votes).status is not :needs_votes
+      }
+    }
+  }
+
+  check_ready(state, labeling)
+  id = labeling.id
+  panel = state.panel(id, labeling.project)
+  held = held_items(state, id, labeling.project.terms, now)
+  var rng = random.new(seed)
+  dealing.shuffled_numbers(state.items.count_under(id), edit rng).any(number => {
+    use_for(labeling.member, state.item(id, number), held.has(number), panel) is :real
+  })
+}
+
+// Returns the numbers of a new page's items in the order to show them, or none of them if there's
+// no real work. `tests_wanted` is given the panel, which is too slow to build twice.
 pub fn choose_items(
   state: State,
   labeling: Labeling,
@@ -75,12 +106,9 @@ pub fn choose_items(
       }
   }
 
+  check_ready(state, labeling)
   id = labeling.id
   item_count = state.items.count_under(id)
-  if state.items.count_by(it => it.tests, id) < labeling.project.terms.trial_tests {
-    fail error.conflict("the manager hasn't finished uploading", code: "not_ready")
-  }
-
   panel = state.panel(id, labeling.project)
   held = held_items(state, id, labeling.project.terms, now)
   wanted = tests_wanted(panel)
@@ -96,6 +124,12 @@ pub fn choose_items(
   prove page.count(n => all_tests.has(n))
     == page.count(n => state.items.row((id, n))?.is_test() == true)
   page
+}
+
+fn check_ready(state: State, labeling: Labeling) {
+  if state.items.count_by(it => it.tests, labeling.id) < labeling.project.terms.trial_tests {
+    fail error.conflict("the manager hasn't finished uploading", code: "not_ready")
+  }
 }
 
 fn test_numbers(state: State, project_id: Str) -> Set<Int> {

@@ -82,6 +82,17 @@ pub proof fn mixes_alike(a: [Int], b: [Int], seed: Int) {
   if is_permutation(a, b) { permutation_sorted(a.sorted(), b.sorted(), (x, y) => x < y) }
 }
 
+// The numbers of all of a project's items, in a random order.
+pub fn shuffled_numbers(item_count: Size, edit rng: Rng) -> List<Int> {
+  claim every number in result { 0 <= number < item_count }
+  claim every number in 0..item_count { result.has(number) }
+  claim result.all_distinct(number => number)
+
+  var numbers = List.filled_by(item_count, number => number)
+  rng.shuffle(edit numbers)
+  numbers
+}
+
 // This has a name because a claim can't say that a closure `returns`.
 fn look(use_of: pure fn(Int) -> Use, number: Int) -> Use { use_of(number) }
 
@@ -120,12 +131,7 @@ fn draw(
     }
   }
 
-  var order = List.filled_by(item_count, number => number)
-  rng.shuffle(edit order)
-  prove every n in order { 0 <= n < item_count }
-  prove every n in 0..item_count { order.has(n) }
-  prove order.all_distinct(n => n)
-
+  order = shuffled_numbers(item_count, edit rng)
   var tests = List<Int>(), real = List<Int>()
   for at, number in order {
     invariant every n in tests { 0 <= n < item_count and use_of(n) is :test }

@@ -26,27 +26,29 @@ data PageView is Json { id: Text, categories: Categories, texts: List<Text> }
 fn next_page(caller: SignedIn<Text>, request: Request, id: Str) -> Response {
   // To find that there's no work takes a look at every item, and idle labelers keep asking. So look
   // first in a read, which doesn't hold up other writers.
-  now = Clock.now()
-  if not database.read(
-    request,
-    state => has_work(state, access.as_labeler(state, caller.id, id), now),
-  ) {
-    return http.empty(204)
-  }
+  (now, look_seed) = (Clock.now(), new_seed())
+  has_work = database.read(request, state => {
+    labeling = access.as_labeler(state, caller.id, id)
+    labeling.labeler.page is not none or choosing.has_real_work(state, labeling, now, look_seed)
+  })
+
+  if not has_work { return http.empty(204) }
 
   // A repeat gets the same page anyway, and each key would store a copy of its texts for a day.
   database.write(request, rules.caller(caller).ignore_idempotency_key(), (state, tx) => {
     fresh = Fresh {
       page_id: tx.new_id(),
-      schedule_seed: Random.below(Int.max_value()),
-      draw_seed: Random.below(Int.max_value()),
-      order_seed: Random.below(Int.max_value()),
+      schedule_seed: new_seed(),
+      draw_seed: new_seed(),
+      order_seed: new_seed(),
       now: tx.now,
     }
 
     give_page(edit state, tx.user_id, id, fresh)
   })
 }
+
+fn new_seed() -> Int { Random.below(Int.max_value()) }
 
 // What a new page needs from outside the stored data.
 pub data Fresh { page_id: Text, schedule_seed: Int, draw_seed: Int, order_seed: Int, now: Moment }
@@ -72,14 +74,6 @@ pub fn give_page(edit state: State, user_id: Str, id: Str, fresh: Fresh) -> Resp
   page = Page { id: fresh.page_id, numbers, held_until: fresh.now + holds.hold_time }
   _ = state.labelers.update(labeling.key(), labeler => { labeler.page = page })
   show(state, labeling, page)
-}
-
-fn has_work(state: State, labeling: Labeling, now: Moment) -> Bool {
-  var rng = random.new(0)  // The seed decides which items are chosen, but not whether any are.
-  labeling.labeler.page is not none
-    or not choosing
-      .choose_items(state, labeling, now, edit rng, order_seed: 0, tests_wanted: _ => 0)
-      .is_empty()
 }
 
 fn show(state: State, labeling: Labeling, page: Page) -> Response {
