@@ -1,6 +1,7 @@
 // The stored rows and their tables. state/lookups.stet reads them, and state/rules.stet lists the
 // rules that every change to them has to pass.
 part state/lookups, state/rules
+part state/project_rules, state/labeler_rules, state/item_rules, state/scorecard_rules
 
 import error
 import server/saved_state { Tx }

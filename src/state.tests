@@ -244,9 +244,22 @@ test "someone who is removed, disqualified or below the floor can't vote, or men
   }
 
   expect breaks_from(stopped, "a vote is added only", "bo", state => vote_as(edit state, "bo", 0))
-  expect breaks_from(stopped, "only a labeler's own answers", "bo", state => {
-    answer_with(edit state, score_fairly)
-  })
+  expect breaks_from(
+    stopped,
+    "a vote is added only",
+    "bo",
+    state => answer_with(edit state, score_fairly),
+  )
+
+  // With no vote, so that the rule above doesn't refuse it first. If Bo could vote, this would get
+  // as far as a later rule.
+  expect breaks_from(
+    stopped,
+    "only a labeler's own answers",
+    "bo",
+    state => change_bo(edit state, score_fairly),
+  )
+  expect breaks("a page ends only", "bo", state => change_bo(edit state, score_fairly))
 }
 
 fn give_page(edit state: State, numbers: [Int]) {
