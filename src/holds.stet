@@ -6,7 +6,7 @@ import ./terms { Terms }
 // do.
 pub const hold_time = 15m
 
-// What claims mean by a hold. It shares nothing with `held_items`, so that it can check it.
+// What claims mean by a hold. It spells the rule out again, so that it can check `held_items`.
 pub spec fn is_on_hold(
   state: State,
   project_id: Str,

@@ -1,5 +1,5 @@
 // A labeling service that measures its labelers on hidden test items. NOTES.md lists what must
-// always hold, and README.md says how each of those rules is checked.
+// always hold, and README.md says what's proved and what's only tested.
 
 import cores
 import settings
