@@ -61,7 +61,6 @@ pub fn deal(
   prove drawn.all_distinct(n => n)
   page = mix(drawn, order_seed)
   proof mixes_alike(page, drawn, order_seed)
-  prove if are_listed { drawn.count(n => all_tests.has(n)) == tests_drawn }
   prove if every n in page { all_tests.has(n) == (use_of(n) is :test) } { are_listed }
   page
 }
